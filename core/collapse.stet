@@ -1,0 +1,53 @@
+// Collapses the branches that no change supports.
+import ./collation { Place }
+import ./costs { Costs }
+import ./shape { Shape }
+
+// Returns a tree that needs just as few changes, but would need more without any one of its
+// branches.
+pub fn collapse(shape: Shape, places: [Place]) -> Shape {
+  // A change can often sit either on a copy's own branch or on the one before it. The inner
+  // branches go first, so that the change stays with the copy that shows it. Otherwise a neighbor
+  // with a gap there would seem to share it.
+  neighbors = shape.neighbors()
+  inner = collapse_where(shape, places, node => {
+    neighbors[node].size > 1 and neighbors[shape.parents[node]].size > 1
+  })
+
+  collapse_where(inner, places, _ => true)
+}
+
+// Tries the branch above each node in turn. Collapsing a branch only takes choices away, so one
+// that had to be kept can't become needless later.
+fn collapse_where(shape: Shape, places: [Place], may_go: fn(Size) -> Bool) -> Shape {
+  var costs = Costs(shape, places)
+  var parents: List<Size> = [0], new_numbers: List<Size> = [0], old_numbers: List<Size> = [0]
+  var focus: Size = 0  // This is a new number.
+  for node in 1..shape.parents.size {
+    while focus != new_numbers[shape.parents[node]] {
+      costs.move_focus(old_numbers[focus], old_numbers[parents[focus]])
+      focus = parents[focus]
+    }
+
+    if may_go(node) and not is_supported(costs, old_numbers[focus], node, places.size) {
+      costs.absorb(old_numbers[focus], node)
+    } else {
+      costs.move_focus(old_numbers[focus], node)
+      parents.push(focus)
+      old_numbers.push(node)
+      focus = parents.size - 1
+    }
+
+    new_numbers.push(focus)
+  }
+
+  Shape { parents, homes: shape.homes.map(node => new_numbers[node]) }
+}
+
+fn is_supported(costs: Costs, focus: Size, neighbor: Size, place_count: Size) -> Bool {
+  for at in 0..place_count {
+    if costs.must_differ(focus, neighbor, at) { return true }
+  }
+
+  false
+}

@@ -1,0 +1,78 @@
+// Works out what each wording would cost at each node, for all places at once.
+import ./collation { Place }
+import ./shape { Shape }
+
+// Each node has a row, with a cost for every wording of every place. Only the differences between
+// the costs of one place matter.
+//
+// One node is the focus. Its row counts the whole tree, and every other row counts only what lies
+// beyond that node, as seen from the focus. Moving the focus along a branch changes just two rows.
+pub type Costs {
+  // Place i has the items `starts[i]..starts[i + 1]` of a row.
+  starts: List<Size>,
+  rows: List<List<Int>>,
+}
+
+// The focus starts at node 0.
+pub fn Costs.new(shape: Shape, places: [Place]) -> Costs {
+  var starts: List<Size> = [0]
+  for at, place in places { starts.push(starts[at] + place.wordings.size) }
+  var costs = Costs {
+    rows: List.filled(shape.parents.size, List.filled(starts[places.size], 0)),
+    starts,
+  }
+
+  // Overruling a copy costs more than a change on every branch would, so it's never chosen.
+  forbidden = shape.parents.size + 1
+  for witness, home in shape.homes {
+    edit row = costs.rows[home]
+    for at, place in places {
+      reading = place.readings[witness] else continue
+      for wording in 0..place.wordings.size {
+        if wording != reading { row[costs.starts[at] + wording] += forbidden }
+      }
+    }
+  }
+
+  for node in reverse 1..shape.parents.size { costs.count_in(shape.parents[node], node, 1) }
+  costs
+}
+
+// Adds to a node's row what its neighbor's side of the tree would cost, or with a sign of -1, takes
+// that out again.
+fn Costs.count_in(edit self, node: Size, neighbor: Size, sign: Int) {
+  @rows.edit_two(node, neighbor, (row, beyond) => {
+    for at in 1..@starts.size {
+      (start, end) = (@starts[at - 1], @starts[at])
+      least = beyond[start..end].min() else continue
+      for i in start..end { row[i] += sign * Int(beyond[i] > least) }
+    }
+  })
+}
+
+pub fn Costs.move_focus(edit self, focus: Size, neighbor: Size) {
+  @count_in(focus, neighbor, -1)
+  @count_in(neighbor, focus, 1)
+}
+
+// Makes the neighbor part of the focus, by collapsing the branch between them.
+pub fn Costs.absorb(edit self, focus: Size, neighbor: Size) {
+  @count_in(focus, neighbor, -1)
+  for i, cost in replace(edit @rows[neighbor], []) { @rows[focus][i] += cost }
+}
+
+// Says whether the focus and its neighbor differ at a place however the ancestors are worded, as
+// long as that takes the fewest changes.
+pub fn Costs.must_differ(self, focus: Size, neighbor: Size, at: Size) -> Bool {
+  whole = @rows[focus][@starts[at]..@starts[at + 1]]
+  beyond = @rows[neighbor][@starts[at]..@starts[at + 1]]
+  least = whole.min() else return false
+  least_beyond = beyond.min() else return false
+
+  // The focus's row already allows one change for a wording that the neighbor doesn't favor.
+  for wording, cost in whole {
+    if cost == least and beyond[wording] <= least_beyond + 1 { return false }
+  }
+
+  true
+}

@@ -1,0 +1,48 @@
+// A tree whose nodes may have any number of branches, and may hold any number of copies.
+
+// Node 0 is on top, and is its own parent. The nodes are in depth-first order, so each is followed
+// by all that are below it.
+pub data Shape {
+  parents: List<Size>,
+  // The node that each copy stands at.
+  homes: List<Size>,
+}
+
+// Hangs a tree from the node `top`, and numbers its nodes afresh.
+pub fn hang(neighbors: [List<Size>], homes: [Size], top: Size) -> Shape {
+  var parents = List<Size>(), numbers = List<Size?>.filled(neighbors.size, none)
+  var waiting: List<(Size, Size)> = [(top, 0)]
+  while waiting.pop() is some((node, parent)) {
+    number = parents.size
+    numbers[node] = number
+    parents.push(parent)
+    for neighbor in reverse neighbors[node] {
+      if numbers[neighbor] is none { waiting.push((neighbor, number)) }
+    }
+  }
+
+  Shape { parents, homes: homes.map(node => numbers[node] else panic("the tree is connected")) }
+}
+
+pub fn Shape.neighbors(self) -> List<List<Size>> {
+  var neighbors = List.filled(@parents.size, List<Size>())
+  for node in 1..@parents.size {
+    neighbors[node].push(@parents[node])
+    neighbors[@parents[node]].push(node)
+  }
+
+  neighbors
+}
+
+// Turns each copy's reading at a place into the wording that's known for each node.
+pub fn Shape.known_wordings(self, readings: [Size?]) -> List<Size?> {
+  var known = List<Size?>.filled(@parents.size, none)
+  for witness, reading in readings {
+    wording = reading else continue
+    home = @homes[witness]
+    if known[home] is some(other) and other != wording { panic("copies at one node agree") }
+    known[home] = wording
+  }
+
+  known
+}
