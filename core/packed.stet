@@ -1,0 +1,147 @@
+// Keeps a set of wordings for each place as bits, so that one step handles 256 places.
+import ./collation { Collation, Place }
+
+const block_size = 256
+
+// A bit for each place of a block.
+pub type Bits = [u64; 4]
+
+// A set of wordings for each place. Each block in turn has one item for each of its wordings.
+pub type Row = List<Bits>
+
+const no_bits: Bits = [0; 4]
+const all_bits: Bits = [0xffff_ffff_ffff_ffff; 4]
+
+// Leaves out what costs the same on every tree. A wording that only one copy has is packed as a
+// gap, and a place is only packed if two or more of its wordings are shared.
+pub data Packing {
+  // The place that each bit stands for.
+  places: List<Size>,
+  // How many wordings each block has room for.
+  widths: List<Size>,
+  // A row for each copy. A gap allows every wording, so it neither costs nor saves a change.
+  rows: List<Row>,
+}
+
+pub fn pack(collation: Collation) -> Packing {
+  shared = collation.places.map(place => count_shared(place))
+
+  // A block is as wide as its widest place, so places of like width go together.
+  places = List<Size>
+    .filled_by(shared.size, at => at)
+    .filter(at => shared[at] >= 2)
+    .sorted_by(at => shared[at])
+  var widths = List<Size>(), rows = List.filled(collation.names.size, List<Bits>())
+  for block in places.chunks(block_size) {
+    width = shared[block[block.size - 1]]
+    widths.push(width)
+    for witness in 0..rows.size {
+      var sets = List.filled(width, all_bits)
+      for bit, at in block {
+        reading = collation.places[at].readings[witness] else continue
+        if reading >= shared[at] { continue }
+        for wording in 0..width {
+          if wording != reading { sets[wording][bit / 64] &= ~(u64(1) << (bit % 64)) }
+        }
+      }
+
+      rows[witness].append(sets)
+    }
+  }
+
+  Packing { places, widths, rows }
+}
+
+// Counts the wordings that several copies have. Being the commonest, they have the lowest numbers.
+fn count_shared(place: Place) -> Size {
+  var counts = List.filled(place.wordings.size, 0)
+  for reading in place.readings {
+    if reading is some(wording) { counts[wording] += 1 }
+  }
+
+  counts.count(count => count >= 2)
+}
+
+// Fitch's step: the cheapest wordings for a fork are those that both its sides allow, or if there
+// are none, those that either does.
+pub simd fn Packing.join(self, a: [Bits], b: [Bits], edit fork: [Bits]) {
+  require a.size == fork.size, b.size == fork.size
+
+  var start: Size = 0
+  for width in @widths {
+    agree = overlap(a, b, start, start + width)
+    for i in start..start + width {
+      (left, right) = (a[i], b[i])
+      var set = no_bits
+      for k in 0..4 {
+        set[k] = (left[k] & right[k]) | (~agree[k] & (left[k] | right[k]))
+      }
+
+      fork[i] = set
+    }
+
+    start += width
+  }
+}
+
+// Counts the places at which two sides of a tree have no wording in common.
+pub simd fn Packing.count_clashes(self, a: [Bits], b: [Bits]) -> Int {
+  var start: Size = 0, count = 0
+  for width in @widths {
+    count += block_size - count_bits(overlap(a, b, start, start + width))
+    start += width
+  }
+
+  count
+}
+
+// Counts the changes that it takes to attach `piece` to the branch between `near` and `far`. It may
+// stop counting once it has reached `limit`.
+pub simd fn Packing.cost_to_attach(
+  self,
+  piece: [Bits],
+  near: [Bits],
+  far: [Bits],
+  limit: Int,
+) -> Int {
+  var start: Size = 0, cost = 0
+  for width in @widths {
+    cost += count_bits(misfits_in(piece, near, far, start, start + width))
+    if cost >= limit { break }
+    start += width
+  }
+
+  cost
+}
+
+inline fn overlap(a: [Bits], b: [Bits], start: Size, end: Size) -> Bits {
+  var found = no_bits
+  for i in start..end {
+    (left, right) = (a[i], b[i])
+    for k in 0..4 { found[k] |= left[k] & right[k] }
+  }
+
+  found
+}
+
+// Finds the places of one block at which `piece` has nothing in common with the join of `a` and
+// `b`.
+inline fn misfits_in(piece: [Bits], a: [Bits], b: [Bits], start: Size, end: Size) -> Bits {
+  var agree = no_bits, fits_both = no_bits, fits_either = no_bits
+  for i in start..end {
+    (own, left, right) = (piece[i], a[i], b[i])
+    for k in 0..4 {
+      agree[k] |= left[k] & right[k]
+      fits_both[k] |= left[k] & right[k] & own[k]
+      fits_either[k] |= (left[k] | right[k]) & own[k]
+    }
+  }
+
+  var misfits = no_bits
+  for k in 0..4 { misfits[k] = ~fits_both[k] & (agree[k] | ~fits_either[k]) }
+  misfits
+}
+
+inline fn count_bits(bits: Bits) -> Int {
+  bits[0].count_ones() + bits[1].count_ones() + bits[2].count_ones() + bits[3].count_ones()
+}
