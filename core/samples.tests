@@ -1,4 +1,5 @@
 // Short ways to write copies in tests.
+import random
 import ./collation { Collation, Witness, collate }
 
 // Reads rows such as "A xy?". After the name, each letter is a place's wording, and ? is a gap.
@@ -15,3 +16,14 @@ pub fn witnesses(rows: [Str]) -> List<Witness> {
 }
 
 pub fn collated(rows: [Str]) -> Collation { collate(witnesses(rows)) }
+
+// Unrelated copies, with a gap at about one place in five.
+pub fn noise(seed: Int, copies: Size, places: Size, choices: Size) -> List<Witness> {
+  var rng = random.new(seed)
+  List.filled_by(copies, number => Witness {
+    name: "copy {number}",
+    wording: List<Text?>.filled_by(places, _ => {
+      if rng.below(5) == 0 { none } else { some("{rng.below(choices)}") }
+    }),
+  })
+}

@@ -1,0 +1,192 @@
+// A tree that's being rearranged. It has no root, each copy is a tip, and each fork has three
+// branches.
+import ./packed { Packing, Row }
+import ./shape { Shape, hang }
+
+// One end of a branch. Copy i has the end i, and after those, each fork has three in a row.
+//
+// An end also stands for its side of the tree, which is what would be left with it if its branch
+// were cut. As something to move, that side is called a piece.
+pub type End = Size
+
+pub type Draft {
+  pub readonly packing: Packing,
+  // The other end of each end's branch.
+  across: List<End>,
+  // The cheapest wordings for each end's side.
+  sides: List<Row>,
+  // Scratch space for `each_site`: the other side of each end's branch, with the piece taken out.
+  behind: List<Row>,
+  // Any end that's in the tree.
+  anchor: End,
+}
+
+// Starts with a branch between two copies.
+pub fn Draft.new(packing: Packing, first: Size, second: Size) -> Draft {
+  rows = packing.rows
+  var draft = Draft {
+    packing,
+    across: List.filled(rows.size, 0),
+    sides: rows,
+    behind: rows,
+    anchor: first,
+  }
+
+  draft.link(first, second)
+  draft
+}
+
+// Adds a copy where it costs the least.
+pub fn Draft.add(edit self, witness: Size) {
+  fork = @across.size
+  blank = copy @sides[witness]
+  @across.grow_by(3, 0)
+  @sides.grow_by(3, blank)
+  @behind.grow_by(3, blank)
+  @link(witness, fork)
+  @attach(witness, @anchor)
+  _ = @move_if_cheaper(witness)
+}
+
+// Makes one round of moves, and says whether any of them saved a change.
+pub fn Draft.rearrange(edit self) -> Bool {
+  var has_improved = false
+  for piece in @ends() {
+    if @can_move(piece) and @move_if_cheaper(piece) { has_improved = true }
+  }
+
+  has_improved
+}
+
+// The fewest changes that the tree needs, among those that were packed.
+pub fn Draft.cost(self) -> Int {
+  var cost = @packing.count_clashes(@sides[@anchor], @sides[@across[@anchor]])
+  for end in @outward_ends() {
+    if @is_tip(end) { continue }
+    (left, right) = @children(end)
+    cost += @packing.count_clashes(@sides[left], @sides[right])
+  }
+
+  cost
+}
+
+// The tree has to have all the copies.
+pub fn Draft.shape(self) -> Shape {
+  tips = @packing.rows.size
+  var neighbors = List.filled(@node_of(@across.size - 1) + 1, List<Size>())
+  for end, other in @across { neighbors[@node_of(end)].push(@node_of(other)) }
+  hang(neighbors, List<Size>.filled_by(tips, witness => witness), 0)
+}
+
+// Each branch's two ends.
+pub fn Draft.ends(self) -> List<End> {
+  outward = @outward_ends()
+  outward + outward[2..].map(end => @across[end])
+}
+
+// A piece can move if there's a branch left without it.
+pub fn Draft.can_move(self, piece: End) -> Bool { not @is_tip(@across[piece]) }
+
+// Visits each branch that would be left without the piece, starting where the piece is now. `visit`
+// gets one of the branch's ends, and the cheapest wordings for its two sides.
+pub fn Draft.each_site(edit self, piece: End, visit: fn(Packing, End, Row, Row)) {
+  (left, right) = @children(@across[piece])
+  visit(@packing, left, @sides[right], @sides[left])
+  @behind[left].copy_from(@sides[right])
+  @behind[right].copy_from(@sides[left])
+  var waiting: List<End> = [left, right]
+  while waiting.pop() is some(end) {
+    if @is_tip(end) { continue }
+    (a, b) = @children(end)
+    for (site, sibling) in [(a, b), (b, a)] {
+      @behind.edit_two(
+        end,
+        site,
+        (before, near) => @packing.join(before, @sides[sibling], edit near),
+      )
+      visit(@packing, site, @behind[site], @sides[site])
+      waiting.push(site)
+    }
+  }
+}
+
+fn Draft.move_if_cheaper(edit self, piece: End) -> Bool {
+  wordings = copy @sides[piece]
+  var best: End = 0, least = Int.max_value()
+  @each_site(piece, (packing, site, near, far) => {
+    cost = packing.cost_to_attach(wordings, near, far, least)
+    if cost < least { (best, least) = (site, cost) }
+  })
+
+  (left, right) = @children(@across[piece])
+  if best == left { return false }
+  @link(left, right)
+  @attach(piece, best)
+  true
+}
+
+// Puts the fork that a piece hangs from in the middle of a branch.
+fn Draft.attach(edit self, piece: End, site: End) {
+  (a, b) = @others(@across[piece])
+  @link(a, @across[site])
+  @link(b, site)
+  @refresh()
+}
+
+fn Draft.link(edit self, a: End, b: End) {
+  @across[a] = b
+  @across[b] = a
+}
+
+// Works out every side, from the tips in to the anchor, and then out again.
+fn Draft.refresh(edit self) {
+  forks = @outward_ends().filter(end => not @is_tip(end))
+  for end in reverse forks { @refresh_side(end) }
+  for end in forks {
+    (a, b) = @others(end)
+    @refresh_side(a)
+    @refresh_side(b)
+  }
+}
+
+fn Draft.refresh_side(edit self, end: End) {
+  (left, right) = @children(end)
+  @sides.edit_three(left, right, end, (a, b, fork) => @packing.join(a, b, edit fork))
+}
+
+// Both ends of the anchor's branch, and then the far end of each other branch, nearest first.
+fn Draft.outward_ends(self) -> List<End> { @spread([@anchor, @across[@anchor]]) }
+
+// Adds to some ends all those whose sides are part of theirs.
+fn Draft.spread(self, starts: [End]) -> List<End> {
+  var ends = copy starts, at = 0
+  while at < ends.size {
+    if not @is_tip(ends[at]) {
+      (left, right) = @children(ends[at])
+      ends.extend([left, right])
+    }
+
+    at += 1
+  }
+
+  ends
+}
+
+fn Draft.is_tip(self, end: End) -> Bool { end < @packing.rows.size }
+
+fn Draft.node_of(self, end: End) -> Size {
+  tips = @packing.rows.size
+  if end < tips { end } else { tips + (end - tips) / 3 }
+}
+
+// The other two ends at the same fork.
+fn Draft.others(self, end: End) -> (End, End) {
+  slot = (end - @packing.rows.size) % 3
+  (end - slot + (slot + 1) % 3, end - slot + (slot + 2) % 3)
+}
+
+// The two sides that a fork's end joins.
+fn Draft.children(self, end: End) -> (End, End) {
+  (a, b) = @others(end)
+  (@across[a], @across[b])
+}

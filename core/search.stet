@@ -1,0 +1,27 @@
+// Looks for the tree that needs the fewest changes.
+import random
+import ./draft { Draft }
+import ./packed { Packing }
+
+// Each attempt joins the copies in another order, and then rearranges them until no move helps.
+pub fn search(packing: Packing, attempts: Int, seed: Int) -> Draft {
+  require packing.rows.size >= 2, attempts >= 1
+
+  var rng = random.new(seed)
+  var best = attempt(packing, edit rng)
+  for _ in 1..attempts {
+    draft = attempt(packing, edit rng)
+    if draft.cost() < best.cost() { best = draft }
+  }
+
+  best
+}
+
+fn attempt(packing: Packing, edit rng: random.Rng) -> Draft {
+  var order = List<Size>.filled_by(packing.rows.size, witness => witness)
+  rng.shuffle(edit order)
+  var draft = Draft(packing, order[0], order[1])
+  for witness in order[2..] { draft.add(witness) }
+  while draft.rearrange() {}
+  draft
+}
