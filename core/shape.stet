@@ -46,3 +46,17 @@ pub fn Shape.known_wordings(self, readings: [Size?]) -> List<Size?> {
 
   known
 }
+
+// A node with at most half of the copies beyond any one of its branches.
+pub fn Shape.middle(self) -> Size {
+  var below = List.filled(@parents.size, 0)
+  for home in @homes { below[home] += 1 }
+  for node in reverse 1..@parents.size {
+    if below[node] * 2 > @homes.size { return node }
+    below[@parents[node]] += below[node]
+  }
+
+  0
+}
+
+pub fn Shape.hung_from(self, top: Size) -> Shape { hang(@neighbors(), @homes, top) }

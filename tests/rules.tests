@@ -1,0 +1,83 @@
+// Tries the rules in NOTES.md on small, messy sets of copies, against the plain model.
+import random
+import stemma { Options, Witness, reconstruct }
+import ../core/samples { noise }
+import ./model { tree_of }
+
+// Stet's generated values lean toward the smallest, so these come from the seed instead.
+fn sample(seed: u32) -> List<Witness> {
+  var rng = random.new(seed)
+  noise(seed, rng.between(1, 9), rng.between(0, 8), rng.between(2, 4))
+}
+
+test "the number of changes is the fewest that the tree needs" (seed: u32) {
+  witnesses = sample(seed)
+  found = reconstruct(witnesses)
+  expect found.change_count == tree_of(found, witnesses).fewest_changes()
+}
+
+test "each branch's changes turn one end into the other, and they add up" (seed: u32) {
+  found = reconstruct(sample(seed))
+  var count = 0
+  for branch in found.branches {
+    var wording = copy found.versions[branch.from].wording
+    for change in branch.changes {
+      expect wording[change.place] == change.from and change.from != change.to
+      wording[change.place] = change.to
+      count += 1
+    }
+
+    expect wording == found.versions[branch.to].wording
+  }
+
+  expect count == found.change_count
+}
+
+test "it's one tree, with each copy on it once, in its own words" (seed: u32) {
+  witnesses = sample(seed)
+  found = reconstruct(witnesses)
+  expect found.branches.size == found.versions.size - 1
+  expect tree_of(found, witnesses).reach(0).size == found.versions.size
+  expect found.versions.flat_map(version => copy version.copies).sorted()
+    == witnesses.map(witness => copy witness.name).sorted()
+  for witness in witnesses {
+    version = found.versions[found.version_of(witness.name) else panic("it's on the tree")]
+    for place, own in witness.wording { expect own is none or version.wording[place] == own }
+  }
+}
+
+test "collapsing any branch would cost a change" (seed: u32) {
+  witnesses = sample(seed)
+  found = reconstruct(witnesses)
+  tree = tree_of(found, witnesses)
+  for branch in 0..tree.links.size {
+    expect tree.with_branch_collapsed(branch).fewest_changes() > found.change_count
+  }
+}
+
+test "moving a branch never saves a change, even after one attempt" (seed: u32) {
+  set_time_limit(120s)
+  witnesses = noise(seed, 8, 8, 3)
+  found = reconstruct(witnesses, Options { attempts: 1 })
+  for other in tree_of(found, witnesses).rearrangements() {
+    expect other.fewest_changes() >= found.change_count
+  }
+}
+
+test "gaps that some copies share change nothing" (seed: u32, has_gap: [Bool; 9]) {
+  witnesses = sample(seed)
+  var longer = copy witnesses
+  for i in 0..longer.size {
+    longer[i].wording.push(if has_gap[i] { none } else { some("same") })
+  }
+
+  (before, after) = (reconstruct(witnesses), reconstruct(longer))
+  expect after.branches == before.branches
+  expect after.versions.map(it => copy it.copies) == before.versions.map(it => copy it.copies)
+}
+
+test "the order of the copies doesn't matter" (seed: u32) {
+  var shuffled = sample(seed), rng = random.new(seed)
+  rng.shuffle(edit shuffled)
+  expect reconstruct(shuffled) == reconstruct(sample(seed))
+}
