@@ -19,7 +19,16 @@ pub type Problem = collation.Problem
 
 pub type Positive = Int where it >= 1
 
+// What's known of where the copying began. Each name is that of one of the copies.
+pub type Origin =
+  | unknown
+  // All the other copies descend from this one.
+  | original(Text)
+  // This copy is a relative of the others, but doesn't descend from their common ancestor.
+  | outsider(Text)
+
 pub data Options {
+  origin: Origin = :unknown,
   // How many times to build and rearrange a tree, each from another start. The best one is kept.
   attempts: Positive = 10,
   // Chooses those starts. Another seed may find another tree that's just as good.
@@ -29,6 +38,9 @@ pub data Options {
 pub data Stemma {
   versions: List<Version>,
   branches: List<Branch>,
+  // The position in `versions` of the original, or of the ancestor of all but the outsider. It's
+  // none if the origin is unknown.
+  root: Size?,
   // The number of changes on all the branches, which is the fewest that this tree allows.
   change_count: Size,
 }
@@ -43,6 +55,9 @@ pub data Version {
 }
 
 // `from` and `to` are positions in `versions`. A branch has at least one change.
+//
+// If the tree has a root, `from` is the end that's nearer to it. If not, the copying may have gone
+// either way.
 pub data Branch { from: Size, to: Size, changes: List<Change> }
 
 // Places are numbered from 0.
@@ -58,7 +73,8 @@ pub fn reconstruct(witnesses: [Witness], options: Options = Options {}) -> Stemm
     Branch { from, to, changes: changes_between(versions[from].wording, versions[to].wording) }
   })
 
-  Stemma { versions, change_count: branches.sum(branch => branch.changes.size), branches }
+  root: Size? = if options.origin is :unknown { none } else { 0 }
+  Stemma { versions, root, change_count: branches.sum(branch => branch.changes.size), branches }
 }
 
 // Returns the position in `versions` at which a copy stands, or none if there's no such copy.
@@ -66,11 +82,29 @@ pub fn Stemma.version_of(self, name: Str) -> Size? {
   @versions.find_where(version => version.copies.has(name))
 }
 
+// Returns the collapsed tree, with its root on top. One that has no root hangs from its middle.
 fn find_shape(collation: Collation, options: Options) -> Shape {
+  match options.origin {
+    :unknown => {
+      shape = collapse(search_shapes(collation, options), collation.places)
+      shape.hung_from(shape.middle())
+    }
+    :original(name) => {
+      original = collation.find_guide(name)
+      shape = search_shapes(collation, options)
+      collapse(shape.hung_from(shape.homes[original]), collation.places)
+    }
+    :outsider(name) => {
+      outsider = collation.find_guide(name)
+      shape = collapse(search_shapes(collation, options), collation.places, outsider)
+      shape.hung_from(shape.joining_point(outsider))
+    }
+  }
+}
+
+fn search_shapes(collation: Collation, options: Options) -> Shape {
   if collation.names.size == 1 { return Shape { parents: [0], homes: [0] } }
-  draft = search(pack(collation), options.attempts, options.seed)
-  shape = collapse(draft.shape(), collation.places)
-  shape.hung_from(shape.middle())
+  search(pack(collation), options.attempts, options.seed).shape()
 }
 
 fn word_versions(shape: Shape, collation: Collation) -> List<Version> {

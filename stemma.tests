@@ -48,3 +48,36 @@ test "one copy, or no places, make a tree with no branches" {
     == [Version { copies: ["A", "B"], wording: [] }]
   expect reconstruct([]) fails :no_copies
 }
+
+fn rooted(rows: [Str], origin: Origin) -> Stemma {
+  reconstruct(witnesses(rows), Options { origin })
+}
+
+test "the branches lead away from the original" {
+  chain = ["A aaa", "B baa", "C bba", "D bbb"]
+  expect rooted(chain, :unknown).root is none
+  expect rooted(chain, :original("A")).sketch() == ["A > B: 0", "B > C: 1", "C > D: 2"]
+  expect rooted(chain, :original("D")).sketch() == ["B > A: 0", "C > B: 1", "D > C: 2"]
+}
+
+test "an outsider shows the family's ancestor, and isn't that ancestor itself" {
+  found = rooted(["A baaa", "B abaa", "C abba", "O aaab"], :outsider("O"))
+  expect found.sketch() == ["* > A: 0", "* > B: 1", "* > O: 3", "B > C: 2"]
+  expect found.root is some(root) and found.versions[root].wording == ["a", "a", "a", "a"]
+}
+
+test "an outsider that can't be told from the ancestor stands at the root" {
+  expect rooted(["A ba", "B ab", "O aa"], :outsider("O")).sketch() == ["O > A: 0", "O > B: 1"]
+  expect rooted(["A aa", "B ab", "O aa"], :outsider("O")).sketch() == ["A+O > B: 1"]
+}
+
+test "if any copy could stand at a fork, the original does, and the outsider doesn't" {
+  rows = ["A x", "B y", "C z"]
+  expect rooted(rows, :original("C")).sketch() == ["C > A: 0", "C > B: 0"]
+  expect rooted(rows, :outsider("A")).sketch() == ["B > A: 0", "B > C: 0"]
+}
+
+test "the root can't be placed by a copy that's missing or blank" {
+  expect rooted(["A x", "B ?"], :original("a")) fails :no_such_copy("a")
+  expect rooted(["A x", "B ?"], :outsider("B")) fails :only_gaps("B")
+}

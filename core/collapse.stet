@@ -5,21 +5,27 @@ import ./shape { Shape }
 
 // Returns a tree that needs just as few changes, but would need more without any one of its
 // branches.
-pub fn collapse(shape: Shape, places: [Place]) -> Shape {
+//
+// Where either of two copies' branches could go, the one that's nearer the start of `shape` does,
+// but an outsider's goes last, since it's known not to be an ancestor.
+pub fn collapse(shape: Shape, places: [Place], outsider: Size? = none) -> Shape {
   // A change can often sit either on a copy's own branch or on the one before it. The inner
   // branches go first, so that the change stays with the copy that shows it. Otherwise a neighbor
   // with a gap there would seem to share it.
   neighbors = shape.neighbors()
-  inner = collapse_where(shape, places, node => {
-    neighbors[node].size > 1 and neighbors[shape.parents[node]].size > 1
-  })
+  var left =
+    collapse_where(shape, places, (a, b) => neighbors[a].size > 1 and neighbors[b].size > 1)
+  if outsider is some(witness) {
+    tip = left.homes[witness]
+    left = collapse_where(left, places, (a, b) => a != tip and b != tip)
+  }
 
-  collapse_where(inner, places, _ => true)
+  collapse_where(left, places, (_, _) => true)
 }
 
 // Tries the branch above each node in turn. Collapsing a branch only takes choices away, so one
 // that had to be kept can't become needless later.
-fn collapse_where(shape: Shape, places: [Place], may_go: fn(Size) -> Bool) -> Shape {
+fn collapse_where(shape: Shape, places: [Place], may_go: fn(Size, Size) -> Bool) -> Shape {
   var costs = Costs(shape, places)
   var parents: List<Size> = [0], new_numbers: List<Size> = [0], old_numbers: List<Size> = [0]
   var focus: Size = 0  // This is a new number.
@@ -29,7 +35,8 @@ fn collapse_where(shape: Shape, places: [Place], may_go: fn(Size) -> Bool) -> Sh
       focus = parents[focus]
     }
 
-    if may_go(node) and not is_supported(costs, old_numbers[focus], node, places.size) {
+    if may_go(shape.parents[node], node)
+        and not is_supported(costs, old_numbers[focus], node, places.size) {
       costs.absorb(old_numbers[focus], node)
     } else {
       costs.move_focus(old_numbers[focus], node)

@@ -7,6 +7,9 @@ pub type Problem =
   | no_copies
   | repeated_name(Text)
   | not_aligned(name: Text, places: Size, expected: Size)
+  // These two are about the name that was given for the original or the outsider.
+  | no_such_copy(Text)
+  | only_gaps(Text)
 
 Problem is Shown {
   fn text(self) -> Text {
@@ -15,6 +18,8 @@ Problem is Shown {
       :repeated_name(name) => "more than one copy is named {name}"
       :not_aligned(name, places, expected) =>
         "{name} has {places.with_noun("place", "places")}, but the first copy has {expected}"
+      :no_such_copy(name) => "there's no copy named {name}"
+      :only_gaps(name) => "{name} has only gaps, so it can't show where the root is"
     }
   }
 }
@@ -48,6 +53,14 @@ pub fn collate(witnesses: [Witness]) -> Collation fails Problem {
       number_wordings(order.map(i => copy witnesses[i].wording[at]))
     }),
   }
+}
+
+// Finds the number of the copy that's to place the root. One with no wording would fit anywhere, so
+// the root would be a guess.
+pub fn Collation.find_guide(self, name: Str) -> Size fails Problem {
+  witness = @names.find_where(other => other == name) else fail :no_such_copy(name)
+  if @places.all(place => place.readings[witness] is none) { fail :only_gaps(name) }
+  witness
 }
 
 fn number_wordings(column: [Text?]) -> Place {

@@ -60,3 +60,14 @@ pub fn Shape.middle(self) -> Size {
 }
 
 pub fn Shape.hung_from(self, top: Size) -> Shape { hang(@neighbors(), @homes, top) }
+
+// The node at which a copy meets the others. That's its own, unless it's alone at a tip.
+pub fn Shape.joining_point(self, witness: Size) -> Size {
+  home = @homes[witness]
+  neighbors = @neighbors()[home]
+  if neighbors.size == 1 and @homes.count(other => other == home) == 1 {
+    neighbors[0]
+  } else {
+    home
+  }
+}

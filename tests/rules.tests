@@ -1,6 +1,6 @@
 // Tries the rules in NOTES.md on small, messy sets of copies, against the plain model.
 import random
-import stemma { Options, Witness, reconstruct }
+import stemma { Options, Origin, Stemma, Witness, reconstruct }
 import ../core/samples { noise }
 import ./model { tree_of }
 
@@ -10,14 +10,25 @@ fn sample(seed: u32) -> List<Witness> {
   noise(seed, rng.between(1, 9), rng.between(0, 8), rng.between(2, 4))
 }
 
+// Roots the tree in any of the three ways, by any copy that has some wording.
+fn solved(seed: u32) -> Stemma {
+  witnesses = sample(seed)
+  var origins: List<Origin> = [:unknown], rng = random.stream(seed, 1)
+  if rng.choice(witnesses.filter(it => it.wording.any(text => text is not none))) is some(guide) {
+    origins.extend([Origin.original(guide.name), Origin.outsider(guide.name)])
+  }
+
+  reconstruct(witnesses, Options { origin: origins[rng.below(origins.size)] })
+}
+
 test "the number of changes is the fewest that the tree needs" (seed: u32) {
   witnesses = sample(seed)
-  found = reconstruct(witnesses)
+  found = solved(seed)
   expect found.change_count == tree_of(found, witnesses).fewest_changes()
 }
 
 test "each branch's changes turn one end into the other, and they add up" (seed: u32) {
-  found = reconstruct(sample(seed))
+  found = solved(seed)
   var count = 0
   for branch in found.branches {
     var wording = copy found.versions[branch.from].wording
@@ -35,7 +46,7 @@ test "each branch's changes turn one end into the other, and they add up" (seed:
 
 test "it's one tree, with each copy on it once, in its own words" (seed: u32) {
   witnesses = sample(seed)
-  found = reconstruct(witnesses)
+  found = solved(seed)
   expect found.branches.size == found.versions.size - 1
   expect tree_of(found, witnesses).reach(0).size == found.versions.size
   expect found.versions.flat_map(version => copy version.copies).sorted()
@@ -48,7 +59,7 @@ test "it's one tree, with each copy on it once, in its own words" (seed: u32) {
 
 test "collapsing any branch would cost a change" (seed: u32) {
   witnesses = sample(seed)
-  found = reconstruct(witnesses)
+  found = solved(seed)
   tree = tree_of(found, witnesses)
   for branch in 0..tree.links.size {
     expect tree.with_branch_collapsed(branch).fewest_changes() > found.change_count
@@ -80,4 +91,23 @@ test "the order of the copies doesn't matter" (seed: u32) {
   var shuffled = sample(seed), rng = random.new(seed)
   rng.shuffle(edit shuffled)
   expect reconstruct(shuffled) == reconstruct(sample(seed))
+}
+
+test "there's a root just when it's asked for, and it costs nothing" (seed: u32) {
+  witnesses = sample(seed)
+  unrooted = reconstruct(witnesses)
+  expect unrooted.root is none
+  guide = witnesses.first_where(it => it.wording.any(text => text is not none)) else return
+  origin = each(Origin.original(guide.name), Origin.outsider(guide.name))
+  found = reconstruct(witnesses, Options { origin })
+  expect found.change_count == unrooted.change_count
+  root = found.root else panic("it was asked for")
+  home = found.version_of(guide.name)
+  expect home == root
+    or (origin is :outsider(_) and found.branches.any(it => it.from == root and home == it.to))
+
+  // Every other version was copied from exactly one.
+  for version in 0..found.versions.size {
+    expect found.branches.count(branch => branch.to == version) == Int(version != root)
+  }
 }
