@@ -43,6 +43,7 @@ pub data Stemma {
   root: Size?,
   // The number of changes on all the branches, which is the fewest that this tree allows.
   change_count: Size,
+  conflicts: List<Conflict>,
 }
 
 // A point of the tree: one state of the document.
@@ -63,6 +64,16 @@ pub data Branch { from: Size, to: Size, changes: List<Change> }
 // Places are numbered from 0.
 pub data Change { place: Size, from: Text, to: Text }
 
+// A place that contradicts the tree: some wording has to arise there more than once, or be changed
+// and come back.
+pub data Conflict {
+  place: Size,
+  // How many more changes it has than it takes for each of its wordings to arise once.
+  extra_changes: Size,
+  // The positions in `branches` of those that change it.
+  branches: List<Size>,
+}
+
 // Finds a tree that explains the copies with few changes. The order of the copies doesn't matter.
 pub fn reconstruct(witnesses: [Witness], options: Options = Options {}) -> Stemma fails Problem {
   collation = collate(witnesses)
@@ -74,7 +85,14 @@ pub fn reconstruct(witnesses: [Witness], options: Options = Options {}) -> Stemm
   })
 
   root: Size? = if options.origin is :unknown { none } else { 0 }
-  Stemma { versions, root, change_count: branches.sum(branch => branch.changes.size), branches }
+  conflicts = find_conflicts(branches, collation)
+  Stemma {
+    versions,
+    root,
+    conflicts,
+    change_count: branches.sum(branch => branch.changes.size),
+    branches,
+  }
 }
 
 // Returns the position in `versions` at which a copy stands, or none if there's no such copy.
@@ -131,4 +149,25 @@ fn changes_between(before: [Text?], after: [Text?]) -> List<Change> {
   }
 
   changes
+}
+
+fn find_conflicts(branches: [Branch], collation: Collation) -> List<Conflict> {
+  var changed_on = List.filled(collation.places.size, List<Size>())
+  for i, branch in branches {
+    for change in branch.changes { changed_on[change.place].push(i) }
+  }
+
+  var conflicts = List<Conflict>()
+  for place, changing in changed_on {
+    unavoidable = max(collation.places[place].wordings.size - 1, 0)
+    if changing.size > unavoidable {
+      conflicts.push(Conflict {
+        place,
+        extra_changes: changing.size - unavoidable,
+        branches: changing,
+      })
+    }
+  }
+
+  conflicts
 }

@@ -81,3 +81,9 @@ test "the root can't be placed by a copy that's missing or blank" {
   expect rooted(["A x", "B ?"], :original("a")) fails :no_such_copy("a")
   expect rooted(["A x", "B ?"], :outsider("B")) fails :only_gaps("B")
 }
+
+test "a place that groups the copies another way contradicts the tree" {
+  found = reconstruct(witnesses(["A xxpa", "B xxqb", "C yypc", "D yyqd"]))
+  [conflict] = found.conflicts else panic("four different wordings are no conflict")
+  expect conflict.place == 2 and conflict.extra_changes == 1 and conflict.branches.size == 2
+}

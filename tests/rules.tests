@@ -1,6 +1,6 @@
 // Tries the rules in NOTES.md on small, messy sets of copies, against the plain model.
 import random
-import stemma { Options, Origin, Stemma, Witness, reconstruct }
+import stemma { Conflict, Options, Origin, Stemma, Witness, reconstruct }
 import ../core/samples { noise }
 import ./model { tree_of }
 
@@ -110,4 +110,20 @@ test "there's a root just when it's asked for, and it costs nothing" (seed: u32)
   for version in 0..found.versions.size {
     expect found.branches.count(branch => branch.to == version) == Int(version != root)
   }
+}
+
+test "the conflicts are the places that need more changes than any tree would" (seed: u32) {
+  witnesses = sample(seed)
+  found = solved(seed)
+  tree = tree_of(found, witnesses)
+  var expected = List<Conflict>()
+  for place in 0..witnesses[0].wording.size {
+    extra_changes = tree.fewest_changes_at(place) - max(tree.wordings_at(place).size - 1, 0)
+    branches = List<Size>
+      .filled_by(found.branches.size, i => i)
+      .filter(i => found.branches[i].changes.any(change => change.place == place))
+    if extra_changes > 0 { expected.push(Conflict { place, extra_changes, branches }) }
+  }
+
+  expect found.conflicts == expected
 }
