@@ -9,6 +9,7 @@ import ./core/fewest { cheapest_wordings }
 import ./core/packed { pack }
 import ./core/search { search }
 import ./core/shape { Shape }
+import ./core/ties { Ties, find_ties }
 
 // One surviving copy: `Witness { name: "A", wording: ["salt", none, "1 hour"] }`. The wording has
 // an item for each place, which is none for a gap. Write "" where a copy leaves something out.
@@ -44,6 +45,7 @@ pub data Stemma {
   // The number of changes on all the branches, which is the fewest that this tree allows.
   change_count: Size,
   conflicts: List<Conflict>,
+  loose: List<Loose>,
 }
 
 // A point of the tree: one state of the document.
@@ -53,16 +55,27 @@ pub data Version {
   // The likely wording, which also fills those copies' gaps. It's none only where every copy of the
   // document has a gap.
   wording: List<Text?>,
+  // The places at which that wording was one choice out of a tie.
+  doubts: List<Doubt>,
 }
 
-// `from` and `to` are positions in `versions`. A branch has at least one change.
+// `wordings` has two or more that need equally few changes, commonest first.
+pub data Doubt { place: Size, wordings: List<Text> }
+
+// `from` and `to` are positions in `versions`. A branch has at least one certain change.
 //
 // If the tree has a root, `from` is the end that's nearer to it. If not, the copying may have gone
 // either way.
 pub data Branch { from: Size, to: Size, changes: List<Change> }
 
-// Places are numbered from 0.
-pub data Change { place: Size, from: Text, to: Text }
+pub data Change {
+  // Places are numbered from 0.
+  place: Size,
+  from: Text,
+  to: Text,
+  // This is false if the place could change on other branches instead, at no more cost.
+  is_certain: Bool,
+}
 
 // A place that contradicts the tree: some wording has to arise there more than once, or be changed
 // and come back.
@@ -74,14 +87,19 @@ pub data Conflict {
   branches: List<Size>,
 }
 
+// A copy that could just as well stand at other versions, usually because of its gaps.
+pub data Loose { name: Text, also_fits: List<Size> }
+
 // Finds a tree that explains the copies with few changes. The order of the copies doesn't matter.
 pub fn reconstruct(witnesses: [Witness], options: Options = Options {}) -> Stemma fails Problem {
   collation = collate(witnesses)
   shape = find_shape(collation, options)
-  versions = word_versions(shape, collation)
+  ties = find_ties(shape, collation)
+  versions = word_versions(shape, collation, ties)
   branches = List.filled_by(versions.size - 1, i => {
     (from, to) = (shape.parents[i + 1], i + 1)
-    Branch { from, to, changes: changes_between(versions[from].wording, versions[to].wording) }
+    changes = changes_between(versions[from].wording, versions[to].wording, ties[to].forced)
+    Branch { from, to, changes }
   })
 
   root: Size? = if options.origin is :unknown { none } else { 0 }
@@ -90,6 +108,7 @@ pub fn reconstruct(witnesses: [Witness], options: Options = Options {}) -> Stemm
     versions,
     root,
     conflicts,
+    loose: find_loose(collation, ties),
     change_count: branches.sum(branch => branch.changes.size),
     branches,
   }
@@ -125,9 +144,18 @@ fn search_shapes(collation: Collation, options: Options) -> Shape {
   search(pack(collation), options.attempts, options.seed).shape()
 }
 
-fn word_versions(shape: Shape, collation: Collation) -> List<Version> {
-  blank = Version { copies: [], wording: List<Text?>.filled(collation.places.size, none) }
-  var versions = List.filled(shape.parents.size, blank)
+fn word_versions(shape: Shape, collation: Collation, ties: [Ties]) -> List<Version> {
+  var versions = ties.map(it => Version {
+    copies: [],
+    wording: List<Text?>.filled(collation.places.size, none),
+    doubts: it.open.map(((place, numbers)) => {
+      Doubt {
+        place,
+        wordings: numbers.map(number => copy collation.places[place].wordings[number]),
+      }
+    }),
+  })
+
   for witness, home in shape.homes { versions[home].copies.push(collation.names[witness]) }
   for at, place in collation.places {
     if place.wordings.is_empty() { continue }
@@ -140,11 +168,12 @@ fn word_versions(shape: Shape, collation: Collation) -> List<Version> {
   versions
 }
 
-fn changes_between(before: [Text?], after: [Text?]) -> List<Change> {
+fn changes_between(before: [Text?], after: [Text?], forced: [Size]) -> List<Change> {
+  certain = Set.of(forced)
   var changes = List<Change>()
   for place in 0..before.size {
     if before[place] is some(from) and after[place] is some(to) and from != to {
-      changes.push(Change { place, from, to })
+      changes.push(Change { place, from, to, is_certain: certain.has(place) })
     }
   }
 
@@ -170,4 +199,13 @@ fn find_conflicts(branches: [Branch], collation: Collation) -> List<Conflict> {
   }
 
   conflicts
+}
+
+fn find_loose(collation: Collation, ties: [Ties]) -> List<Loose> {
+  var copies = collation.names.map(name => Loose { name, also_fits: [] })
+  for node in 0..ties.size {
+    for witness in ties[node].fitting { copies[witness].also_fits.push(node) }
+  }
+
+  copies.filter(it => not it.also_fits.is_empty())
 }

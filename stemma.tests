@@ -20,8 +20,8 @@ test "copies of copies make a chain, and twins stand together" {
 test "a lost ancestor is worded as no surviving copy is" {
   found = reconstruct(witnesses(["A baa", "B aba", "C aab"]))
   expect found.sketch() == ["* > A: 0", "* > B: 1", "* > C: 2"]
-  expect found.versions[0] == Version { copies: [], wording: ["a", "a", "a"] }
-  expect found.branches[0].changes == [Change { place: 0, from: "a", to: "b" }]
+  expect found.versions[0] == Version { copies: [], wording: ["a", "a", "a"], doubts: [] }
+  expect found.branches[0].changes == [Change { place: 0, from: "a", to: "b", is_certain: true }]
 }
 
 test "shared gaps don't outweigh one shared wording, but shared omissions do" {
@@ -43,9 +43,10 @@ test "a gap is filled from the copy's relatives, unless every copy has it" {
 }
 
 test "one copy, or no places, make a tree with no branches" {
-  expect reconstruct(witnesses(["A x"])).versions == [Version { copies: ["A"], wording: ["x"] }]
+  expect reconstruct(witnesses(["A x"])).versions
+    == [Version { copies: ["A"], wording: ["x"], doubts: [] }]
   expect reconstruct(witnesses(["A", "B"])).versions
-    == [Version { copies: ["A", "B"], wording: [] }]
+    == [Version { copies: ["A", "B"], wording: [], doubts: [] }]
   expect reconstruct([]) fails :no_copies
 }
 
@@ -86,4 +87,18 @@ test "a place that groups the copies another way contradicts the tree" {
   found = reconstruct(witnesses(["A xxpa", "B xxqb", "C yypc", "D yyqd"]))
   [conflict] = found.conflicts else panic("four different wordings are no conflict")
   expect conflict.place == 2 and conflict.extra_changes == 1 and conflict.branches.size == 2
+}
+
+test "a tie in an ancestor's wording is reported, and its changes aren't called certain" {
+  found = reconstruct(witnesses(["A baax", "B abay", "C aab?"]))
+  expect found.versions[0].doubts == [Doubt { place: 3, wordings: ["x", "y"] }]
+  for branch in found.branches {
+    for change in branch.changes { expect change.is_certain == (change.place != 3) }
+  }
+}
+
+test "a fragment is reported with the other versions that it fits" {
+  found = rooted(["A aaa", "B baa", "C bba", "D bbb", "blank ???", "scrap ?b?"], :original("A"))
+  expect found.change_count == 3
+  expect found.loose.map(it => (copy it.name, it.also_fits.size)) == [("blank", 3), ("scrap", 1)]
 }

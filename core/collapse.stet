@@ -36,7 +36,7 @@ fn collapse_where(shape: Shape, places: [Place], may_go: fn(Size, Size) -> Bool)
     }
 
     if may_go(shape.parents[node], node)
-        and not is_supported(costs, old_numbers[focus], node, places.size) {
+        and costs.forced_changes(old_numbers[focus], node).is_empty() {
       costs.absorb(old_numbers[focus], node)
     } else {
       costs.move_focus(old_numbers[focus], node)
@@ -49,12 +49,4 @@ fn collapse_where(shape: Shape, places: [Place], may_go: fn(Size, Size) -> Bool)
   }
 
   Shape { parents, homes: shape.homes.map(node => new_numbers[node]) }
-}
-
-fn is_supported(costs: Costs, focus: Size, neighbor: Size, place_count: Size) -> Bool {
-  for at in 0..place_count {
-    if costs.must_differ(focus, neighbor, at) { return true }
-  }
-
-  false
 }

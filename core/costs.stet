@@ -61,11 +61,32 @@ pub fn Costs.absorb(edit self, focus: Size, neighbor: Size) {
   for i, cost in replace(edit @rows[neighbor], []) { @rows[focus][i] += cost }
 }
 
-// Says whether the focus and its neighbor differ at a place however the ancestors are worded, as
-// long as that takes the fewest changes.
-pub fn Costs.must_differ(self, focus: Size, neighbor: Size, at: Size) -> Bool {
-  whole = @rows[focus][@starts[at]..@starts[at + 1]]
-  beyond = @rows[neighbor][@starts[at]..@starts[at + 1]]
+// The wordings that the focus can have at a place, if the tree is to need the fewest changes.
+pub fn Costs.cheapest(self, focus: Size, at: Size) -> List<Size> {
+  costs = @at_place(focus, at)
+  least = costs.min() else return []
+  List<Size>.filled_by(costs.size, wording => wording).filter(wording => costs[wording] == least)
+}
+
+pub fn Costs.is_cheapest(self, focus: Size, at: Size, wording: Size) -> Bool {
+  costs = @at_place(focus, at)
+  costs.all(cost => cost >= costs[wording])
+}
+
+// The places at which the focus and its neighbor differ however the ancestors are worded, as long
+// as that takes the fewest changes.
+pub fn Costs.forced_changes(self, focus: Size, neighbor: Size) -> List<Size> {
+  var places = List<Size>()
+  for at in 0..@starts.size - 1 {
+    if must_differ(@at_place(focus, at), @at_place(neighbor, at)) { places.push(at) }
+  }
+
+  places
+}
+
+fn Costs.at_place(self, node: Size, at: Size) -> [Int] { @rows[node][@starts[at]..@starts[at + 1]] }
+
+fn must_differ(whole: [Int], beyond: [Int]) -> Bool {
   least = whole.min() else return false
   least_beyond = beyond.min() else return false
 

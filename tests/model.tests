@@ -106,3 +106,11 @@ pub fn Tree.rearrangements(self) -> List<Tree> {
 
   trees
 }
+
+// Says whether some points can be given a wording at a place without costing a change.
+pub fn Tree.allows(self, place: Int, points: [Int], text: Str) -> Bool {
+  var wording = List<Text?>.filled(place + 1, none), tree = copy self
+  wording[place] = text
+  for point in points { tree.stands.push((Witness { name: "", wording }, point)) }
+  tree.fewest_changes_at(place) == @fewest_changes_at(place)
+}

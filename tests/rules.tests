@@ -127,3 +127,46 @@ test "the conflicts are the places that need more changes than any tree would" (
 
   expect found.conflicts == expected
 }
+
+test "the doubts are just the ties" (seed: u32) {
+  found = solved(seed)
+  tree = tree_of(found, sample(seed))
+  for point, version in found.versions {
+    for place in 0..version.wording.size {
+      allowed = tree.wordings_at(place).filter(text => tree.allows(place, [point], text))
+      doubts = version.doubts.filter(doubt => doubt.place == place)
+      expected: List<List<Text>> = if allowed.size > 1 { [allowed.sorted()] } else { [] }
+      expect doubts.map(doubt => doubt.wordings.sorted()) == expected
+    }
+  }
+}
+
+test "a change is certain just if its branch can't do without it" (seed: u32) {
+  found = solved(seed)
+  tree = tree_of(found, sample(seed))
+  for branch in found.branches {
+    expect branch.changes.any(change => change.is_certain)
+    for change in branch.changes {
+      can_agree = tree.wordings_at(change.place)
+        .any(text => tree.allows(change.place, [branch.from, branch.to], text))
+      expect change.is_certain == not can_agree
+    }
+  }
+}
+
+test "a loose copy fits just the versions that could have its wording" (seed: u32) {
+  found = solved(seed)
+  tree = tree_of(found, sample(seed))
+  for (witness, home) in tree.stands {
+    places = List.filled_by(witness.wording.size, place => place)
+    fitting = List<Size>.filled_by(found.versions.size, point => point).filter(point => {
+      point != home and places.all(place => {
+        text = witness.wording[place] else return true
+        tree.allows(place, [point], text)
+      })
+    })
+
+    listed = found.loose.filter(it => it.name == witness.name).flat_map(it => copy it.also_fits)
+    expect listed == fitting
+  }
+}
