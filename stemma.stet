@@ -6,6 +6,7 @@ pub module
 import ./core/collapse { collapse }
 import ./core/collation { Collation, collate }
 import ./core/fewest { cheapest_wordings }
+import ./core/mixing { find_mixtures }
 import ./core/packed { pack }
 import ./core/search { search }
 import ./core/shape { Shape }
@@ -17,6 +18,10 @@ pub type Witness = collation.Witness
 
 // Why `reconstruct` refused its input.
 pub type Problem = collation.Problem
+
+// A copy that seems to mix two sources, and one of those sources.
+pub type Mixture = mixing.Mixture
+pub type Source = mixing.Source
 
 pub type Positive = Int where it >= 1
 
@@ -34,6 +39,8 @@ pub data Options {
   attempts: Positive = 10,
   // Chooses those starts. Another seed may find another tree that's just as good.
   seed: Int = 0,
+  // A copy is only flagged as mixed if a second source would save at least this many changes.
+  min_mixture_saving: Positive = 3,
 }
 
 pub data Stemma {
@@ -45,6 +52,8 @@ pub data Stemma {
   // The number of changes on all the branches, which is the fewest that this tree allows.
   change_count: Size,
   conflicts: List<Conflict>,
+  // The clearest comes first. These copies are still on the tree, and may bend it.
+  mixtures: List<Mixture>,
   loose: List<Loose>,
 }
 
@@ -93,7 +102,7 @@ pub data Loose { name: Text, also_fits: List<Size> }
 // Finds a tree that explains the copies with few changes. The order of the copies doesn't matter.
 pub fn reconstruct(witnesses: [Witness], options: Options = Options {}) -> Stemma fails Problem {
   collation = collate(witnesses)
-  shape = find_shape(collation, options)
+  (shape, mixtures) = find_shape(collation, options)
   ties = find_ties(shape, collation)
   versions = word_versions(shape, collation, ties)
   branches = List.filled_by(versions.size - 1, i => {
@@ -108,6 +117,7 @@ pub fn reconstruct(witnesses: [Witness], options: Options = Options {}) -> Stemm
     versions,
     root,
     conflicts,
+    mixtures,
     loose: find_loose(collation, ties),
     change_count: branches.sum(branch => branch.changes.size),
     branches,
@@ -120,28 +130,29 @@ pub fn Stemma.version_of(self, name: Str) -> Size? {
 }
 
 // Returns the collapsed tree, with its root on top. One that has no root hangs from its middle.
-fn find_shape(collation: Collation, options: Options) -> Shape {
-  match options.origin {
-    :unknown => {
-      shape = collapse(search_shapes(collation, options), collation.places)
-      shape.hung_from(shape.middle())
+fn find_shape(collation: Collation, options: Options) -> (Shape, List<Mixture>) {
+  guide: Size? = match options.origin {
+    :unknown => none
+    :original(name) | :outsider(name) => collation.find_guide(name)
+  }
+
+  if collation.names.size == 1 { return (Shape { parents: [0], homes: [0] }, []) }
+  draft = search(pack(collation), options.attempts, options.seed)
+  full = draft.shape()
+  shape = match (options.origin, guide) {
+    (:original(_), some(original)) =>
+      collapse(full.hung_from(full.homes[original]), collation.places)
+    (:outsider(_), some(outsider)) => {
+      collapsed = collapse(full, collation.places, outsider)
+      collapsed.hung_from(collapsed.joining_point(outsider))
     }
-    :original(name) => {
-      original = collation.find_guide(name)
-      shape = search_shapes(collation, options)
-      collapse(shape.hung_from(shape.homes[original]), collation.places)
-    }
-    :outsider(name) => {
-      outsider = collation.find_guide(name)
-      shape = collapse(search_shapes(collation, options), collation.places, outsider)
-      shape.hung_from(shape.joining_point(outsider))
+    else => {
+      collapsed = collapse(full, collation.places)
+      collapsed.hung_from(collapsed.middle())
     }
   }
-}
 
-fn search_shapes(collation: Collation, options: Options) -> Shape {
-  if collation.names.size == 1 { return Shape { parents: [0], homes: [0] } }
-  search(pack(collation), options.attempts, options.seed).shape()
+  (shape, find_mixtures(draft, collation, guide, options.min_mixture_saving))
 }
 
 fn word_versions(shape: Shape, collation: Collation, ties: [Ties]) -> List<Version> {

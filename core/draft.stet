@@ -60,14 +60,38 @@ pub fn Draft.rearrange(edit self) -> Bool {
 
 // The fewest changes that the tree needs, among those that were packed.
 pub fn Draft.cost(self) -> Int {
-  var cost = @packing.count_clashes(@sides[@anchor], @sides[@across[@anchor]])
-  for end in @outward_ends() {
-    if @is_tip(end) { continue }
-    (left, right) = @children(end)
-    cost += @packing.count_clashes(@sides[left], @sides[right])
+  @meetings().sum(((a, b)) => @packing.count_clashes(@sides[a], @sides[b]))
+}
+
+// The same for each packed place.
+pub fn Draft.changes_by_place(self) -> List<Int> {
+  var changes = List.filled(@packing.places.size, 0)
+  for (a, b) in @meetings() {
+    for bit in packed.members(@packing.clashes(@sides[a], @sides[b])) { changes[bit] += 1 }
   }
 
-  cost
+  changes
+}
+
+// Takes a piece off for good. It has to be one that can move.
+pub fn Draft.remove(edit self, piece: End) {
+  (left, right) = @present_site(piece)
+  @link(left, right)
+  @anchor = left
+  @refresh()
+}
+
+pub fn Draft.copies(self) -> List<Size> { @outward_ends().filter(end => @is_tip(end)) }
+
+pub fn Draft.copies_in(self, piece: End) -> List<Size> {
+  @spread([piece]).filter(end => @is_tip(end))
+}
+
+pub fn Draft.side(self, piece: End) -> read Row { @sides[piece] }
+
+// The changes on an end's branch that weren't packed.
+pub fn Draft.own_wordings(self, end: End) -> Size {
+  if @is_tip(end) { @packing.own_wordings[end] } else { 0 }
 }
 
 // The tree has to have all the copies.
@@ -87,10 +111,13 @@ pub fn Draft.ends(self) -> List<End> {
 // A piece can move if there's a branch left without it.
 pub fn Draft.can_move(self, piece: End) -> Bool { not @is_tip(@across[piece]) }
 
+// The two ends that would be joined if the piece were taken off.
+pub fn Draft.present_site(self, piece: End) -> (End, End) { @children(@across[piece]) }
+
 // Visits each branch that would be left without the piece, starting where the piece is now. `visit`
 // gets one of the branch's ends, and the cheapest wordings for its two sides.
 pub fn Draft.each_site(edit self, piece: End, visit: fn(Packing, End, Row, Row)) {
-  (left, right) = @children(@across[piece])
+  (left, right) = @present_site(piece)
   visit(@packing, left, @sides[right], @sides[left])
   @behind[left].copy_from(@sides[right])
   @behind[right].copy_from(@sides[left])
@@ -118,7 +145,7 @@ fn Draft.move_if_cheaper(edit self, piece: End) -> Bool {
     if cost < least { (best, least) = (site, cost) }
   })
 
-  (left, right) = @children(@across[piece])
+  (left, right) = @present_site(piece)
   if best == left { return false }
   @link(left, right)
   @attach(piece, best)
@@ -152,6 +179,12 @@ fn Draft.refresh(edit self) {
 fn Draft.refresh_side(edit self, end: End) {
   (left, right) = @children(end)
   @sides.edit_three(left, right, end, (a, b, fork) => @packing.join(a, b, edit fork))
+}
+
+// The pairs of sides that are joined on the way in to the anchor. Each clash in one is a change.
+fn Draft.meetings(self) -> List<(End, End)> {
+  forks = @outward_ends().filter(end => not @is_tip(end))
+  forks.map(end => @children(end)) + [(@anchor, @across[@anchor])]
 }
 
 // Both ends of the anchor's branch, and then the far end of each other branch, nearest first.

@@ -9,6 +9,9 @@ pub type Bits = [u64; 4]
 // A set of wordings for each place. Each block in turn has one item for each of its wordings.
 pub type Row = List<Bits>
 
+// A set of packed places, with one item for each block.
+pub type Mask = List<Bits>
+
 const no_bits: Bits = [0; 4]
 const all_bits: Bits = [0xffff_ffff_ffff_ffff; 4]
 
@@ -17,10 +20,14 @@ const all_bits: Bits = [0xffff_ffff_ffff_ffff; 4]
 pub data Packing {
   // The place that each bit stands for.
   places: List<Size>,
+  // How many shared wordings each of those has.
+  shared: List<Size>,
   // How many wordings each block has room for.
   widths: List<Size>,
   // A row for each copy. A gap allows every wording, so it neither costs nor saves a change.
   rows: List<Row>,
+  // For each copy, the number of variations that no other copy has.
+  own_wordings: List<Size>,
 }
 
 pub fn pack(collation: Collation) -> Packing {
@@ -49,7 +56,14 @@ pub fn pack(collation: Collation) -> Packing {
     }
   }
 
-  Packing { places, widths, rows }
+  var own_wordings = List<Size>.filled(rows.size, 0)
+  for at, place in collation.places {
+    for witness, reading in place.readings {
+      if reading is some(wording) and wording >= max(shared[at], 1) { own_wordings[witness] += 1 }
+    }
+  }
+
+  Packing { shared: places.map(at => shared[at]), places, widths, rows, own_wordings }
 }
 
 // Counts the wordings that several copies have. Being the commonest, they have the lowest numbers.
@@ -112,6 +126,47 @@ pub simd fn Packing.cost_to_attach(
   }
 
   cost
+}
+
+// The places that `cost_to_attach` counts.
+pub simd fn Packing.misfits(self, piece: [Bits], near: [Bits], far: [Bits]) -> Mask {
+  var start: Size = 0, mask = List.filled(@widths.size, no_bits)
+  for block, width in @widths {
+    mask[block] = misfits_in(piece, near, far, start, start + width)
+    start += width
+  }
+
+  mask
+}
+
+// The places that `count_clashes` counts.
+pub fn Packing.clashes(self, a: [Bits], b: [Bits]) -> Mask { @misfits(a, b, b) }
+
+pub fn has(mask: [Bits], bit: Size) -> Bool {
+  ((mask[bit / block_size][bit % block_size / 64] >> (bit % 64)) & 1) == 1
+}
+
+pub fn count(mask: [Bits]) -> Size { count_common(mask, mask) }
+
+pub simd fn count_common(a: [Bits], b: [Bits]) -> Size {
+  var total: Size = 0
+  for block in 0..a.size { total += count_bits(overlap(a, b, block, block + 1)) }
+  total
+}
+
+pub fn members(mask: [Bits]) -> List<Size> {
+  var bits = List<Size>()
+  for block, words in mask {
+    for k, word in words {
+      var rest = word
+      while rest != 0 {
+        bits.push(block * block_size + k * 64 + rest.trailing_zeros())
+        rest &= rest - 1
+      }
+    }
+  }
+
+  bits
 }
 
 inline fn overlap(a: [Bits], b: [Bits], start: Size, end: Size) -> Bits {

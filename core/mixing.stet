@@ -1,0 +1,276 @@
+// Looks for copies that seem to mix two sources.
+//
+// Each piece of the tree is taken off in turn, and tried against two branches at once, with the
+// freedom to follow either at each place. It's a suspect if that saves more changes than
+// coincidence would. A mixed copy also makes its sources look mixed, so only the best suspect is
+// flagged, and the search goes on without it.
+import ./collation { Collation }
+import ./draft { Draft, End }
+import ./packed { Mask, count_common }
+
+pub data Source {
+  // The surviving copy that's most like this source.
+  nearest_copy: Text,
+  // The places at which the mixed wording fits this source and not the other.
+  places: List<Size>,
+}
+
+pub data Mixture {
+  // One copy, or several that seem to descend from one mixed ancestor.
+  copies: List<Text>,
+  // The first source has at least as many places as the second.
+  sources: [Source; 2],
+  // How many fewer changes it takes to have both sources than the best single one.
+  changes_saved: Size,
+  // Other copies, or groups, that would settle the same conflict as well if they were the mixture.
+  // Without a root, a copy that takes from two lines can look just like their common ancestor.
+  rivals: List<List<Text>>,
+}
+
+// A suspect is flagged if the odds of a coincidence seem to be below this. Those odds are a rough
+// estimate, and the numbers here were chosen on made-up families. tests/mixing.tests measures them.
+const max_chance = 0.05
+
+// A second source has to explain a fifth of a suspect's changes. A copy with very many changes of
+// its own will match any other in a few, and a small family is too little to measure how often.
+const max_unexplained_per_saved = 4
+
+// Several mixed copies make coincidence look common, and so can hide each other. So this many
+// unconvincing suspects are set aside, to see whether the tree is clean without them.
+const max_set_aside = 2
+
+// That has to leave this many copies, since even random ones look clean once few enough are left.
+const min_background = 8
+
+// A piece of the tree, with the places that don't fit where it is now, and each of its best two
+// sources.
+type Trial {
+  piece: End,
+  misfits: Mask,
+  sources: [Mask; 2],
+  // The changes on those two sources' branches and between them.
+  span: Size,
+  // The changes on the branch that the piece is attached to now.
+  site_length: Size,
+}
+
+type Suspect {
+  trial: Trial,
+  copies: List<Size>,
+  saved: Size,
+  // The changes that it would still need with both sources.
+  unexplained: Size,
+}
+
+// `guide` is the original or the outsider, if there is one. The clearest mixture comes first.
+pub fn find_mixtures(
+  take tree: Draft,
+  collation: Collation,
+  guide: Size?,
+  min_saving: Int,
+) -> List<Mixture> {
+  require min_saving >= 1
+
+  var draft = tree, mixtures = List<Mixture>(), set_aside = List<(Suspect, Mixture)>()
+  loop {
+    background = measure_background(draft, collation)
+    suspects = find_suspects(edit draft, guide, min_saving)
+    suspect = suspects.min_by(it => it.rank(background, collation)) else break
+    set_aside.push((suspect, describe(suspect, suspects, draft, collation)))
+    rate = background.rate_without(suspect)
+    if not suspect.is_chance(rate, collation) {
+      for (other, mixture) in replace(edit set_aside, []) {
+        if not other.is_chance(rate, collation) { mixtures.push(mixture) }
+      }
+    }
+
+    remaining = background.copies - suspect.copies.size
+    if set_aside.size > (if remaining >= min_background { max_set_aside } else { 0 }) { break }
+
+    // The mixed copy may have pulled its sources together.
+    draft.remove(suspect.trial.piece)
+    while draft.rearrange() {}
+  }
+
+  mixtures.sorted_by(mixture => -mixture.changes_saved)
+}
+
+// The lowest is the best. Where a copy and its source would save as much, the one that's left with
+// fewer changes of its own is more likely the mixture.
+fn Suspect.rank(self, background: Background, collation: Collation) -> (Bool, Int, Size, Size) {
+  (@is_chance(background.rate_without(self), collation), -@saved, @unexplained, @copies.size)
+}
+
+fn find_suspects(edit draft: Draft, guide: Size?, min_saving: Int) -> List<Suspect> {
+  copy_count = draft.copies().size
+  var suspects = List<Suspect>()
+  for piece in draft.ends() {
+    if not draft.can_move(piece) { continue }
+
+    // What descends from the piece mustn't include the root. Without one, it's the smaller side.
+    copies = draft.copies_in(piece)
+    may_hold_root = if guide is some(witness) {
+      copies.has(witness)
+    } else {
+      copies.size * 2 > copy_count
+    }
+
+    if may_hold_root { continue }
+
+    trial = try_two_sources(edit draft, piece, min_saving) else continue
+    left = count_common(trial.sources[0], trial.sources[1])
+    saved = packed.count(trial.misfits) - left
+    unexplained = left + draft.own_wordings(piece)
+    if saved >= min_saving and unexplained <= saved * max_unexplained_per_saved {
+      suspects.push(Suspect { trial, copies, saved, unexplained })
+    }
+  }
+
+  suspects
+}
+
+// Starts from the piece's present site, which is its best single one, and then replaces each of the
+// two sources in turn for as long as that helps.
+fn try_two_sources(edit draft: Draft, piece: End, min_saving: Int) -> Trial? {
+  wordings = copy draft.side(piece)
+  var sites = List<Mask>(), ends = List<End>(), lengths = List<Size>()
+  draft.each_site(piece, (packing, end, near, far) => {
+    sites.push(packing.misfits(wordings, near, far))
+    ends.push(end)
+    lengths.push(packing.count_clashes(near, far))
+  })
+
+  var first = 0, second = 0, left = packed.count(sites[0])
+  if left < min_saving { return none }
+  loop {
+    best = sites.find_min_by(site => count_common(site, sites[second])) else panic("there's a site")
+    fewer = count_common(sites[best], sites[second])
+    if fewer >= left { break }
+    (first, second, left) = (second, best, fewer)
+  }
+
+  for i, end in ends { lengths[i] += draft.own_wordings(end) }
+  lengths[0] += draft.own_wordings(draft.present_site(piece).1)
+  Trial {
+    piece,
+    misfits: sites[0],
+    sources: [sites[first], sites[second]],
+    span: [first, second].sum(i => packed.count(sites[i]) - left + lengths[i]),
+    site_length: lengths[0],
+  }
+}
+
+// How often changes coincide on the tree as a whole.
+type Background {
+  copies: Size,
+  changes: Int,
+  // For each packed place, its changes, and how many of those repeat a wording.
+  tallies: List<(Int, Int)>,
+}
+
+fn measure_background(draft: Draft, collation: Collation) -> Background {
+  copies = draft.copies()
+  packing = draft.packing
+  changes = draft.changes_by_place()
+  tallies = List.filled_by(changes.size, bit => {
+    readings = collation.places[packing.places[bit]].readings
+    wordings =
+      Set.of(copies.filter_map(witness => readings[witness]).filter(it => it < packing.shared[bit]))
+    (changes[bit], changes[bit] - max(wordings.size - 1, 0))
+  })
+
+  own_wordings = copies.sum(witness => packing.own_wordings[witness])
+  Background { copies: copies.size, changes: changes.sum() + own_wordings, tallies }
+}
+
+// Estimates the chance that two changes match. The suspect's own evidence is left out, since it
+// mustn't count as a sign that coincidences are common.
+fn Background.rate_without(self, suspect: Suspect) -> F64 {
+  (a, b) = (suspect.trial.sources[0], suspect.trial.sources[1])
+  var coincidences = @tallies.sum(((changes, repeats)) => changes * repeats)
+  for bit in packed.members(suspect.trial.misfits) {
+    if packed.has(a, bit) and packed.has(b, bit) { continue }
+    (changes, repeats) = @tallies[bit]
+    if repeats > 0 {
+      coincidences -= changes * repeats - (changes - 1) * (repeats - 1)
+    }
+  }
+
+  // A match between neighboring branches looks like one change, so a small tree shows only a few.
+  others = @copies - suspect.copies.size
+  visible = max(F64(others - 3), 0.5) / F64(others)
+  F64(coincidences) / (visible * F64(@changes).powi(2))
+}
+
+// Says whether coincidence could have saved as many changes, if two changes match at this rate.
+fn Suspect.is_chance(self, rate: F64, collation: Collation) -> Bool {
+  // Any of the suspect's changes may happen to match any change from one source to the other. So
+  // may those just beside it, which would look the same.
+  changes = F64(@saved + @unexplained) + F64(@trial.site_length) / 2.0
+  expected = changes * F64(@trial.span) * rate
+  if F64(@saved) <= expected { return true }
+
+  // This is Poisson's chance of so many matches, times the number of tries. Every pair of copies
+  // was tried, but close relatives give much the same answer.
+  tries = F64(collation.names.size).pow(1.5)
+  var log_chance = tries.ln() - expected
+  for k in 1..=@saved { log_chance += (expected / F64(k)).ln() }
+  log_chance > max_chance.ln()
+}
+
+fn describe(suspect: Suspect, suspects: [Suspect], draft: Draft, collation: Collation) -> Mixture {
+  var sources = suspect.evidence().map(bits => describe_source(bits, suspect, draft, collation))
+  sources.sort_by(source => (-source.places.size, source.nearest_copy[..]))
+  Mixture {
+    copies: suspect.names(collation),
+    sources: [sources[0], sources[1]],
+    changes_saved: suspect.saved,
+    rivals: suspects
+      .filter(other => other.is_rival_of(suspect))
+      .map(it => it.names(collation))
+      .sorted(),
+  }
+}
+
+fn Suspect.names(self, collation: Collation) -> List<Text> {
+  @copies.sorted().map(witness => copy collation.names[witness])
+}
+
+// For each source, the packed places that fit it and not the other.
+fn Suspect.evidence(self) -> List<List<Size>> {
+  [0, 1].map(i => {
+    packed.members(@trial.sources[1 - i]).filter(bit => not packed.has(@trial.sources[i], bit))
+  })
+}
+
+fn Suspect.is_rival_of(self, other: Suspect) -> Bool {
+  if @saved < other.saved or Set.of(@copies).has_any(Set.of(other.copies)) { return false }
+  disputed = Set.of(other.evidence().flat_map(bits => copy bits))
+  @evidence().all(bits => bits.count(bit => disputed.has(bit)) >= other.saved)
+}
+
+// The nearest copy has the most of the evidence, and then the most else in common with the suspect.
+fn describe_source(
+  evidence: [Size],
+  suspect: Suspect,
+  draft: Draft,
+  collation: Collation,
+) -> Source {
+  packing = draft.packing
+  others = draft.copies().filter(witness => not suspect.copies.has(witness)).sorted()
+  nearest = others.min_by(witness => {
+    clashes = packing.clashes(packing.rows[witness], draft.side(suspect.trial.piece))
+    agrees = List.filled_by(packing.places.size, bit => {
+      collation.places[packing.places[bit]].readings[witness] is some(wording)
+        and wording < packing.shared[bit]
+        and not packed.has(clashes, bit)
+    })
+
+    (-evidence.count(bit => agrees[bit]), -agrees.count(it => it), packing.own_wordings[witness])
+  }) else panic("the sources are among the other copies")
+
+  Source {
+    nearest_copy: collation.names[nearest],
+    places: evidence.map(bit => packing.places[bit]).sorted(),
+  }
+}

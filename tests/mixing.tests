@@ -1,0 +1,129 @@
+import random
+import stemma { Mixture, Options, Source, Witness, reconstruct }
+import ../core/families { Scribes, blend, grow_family }
+import ../core/samples { noise, witnesses }
+
+// A and B each made their own changes to O.
+fn with_two_lines(others: [Str]) -> List<Witness> {
+  witnesses([
+    "O ------------------",
+    "A aaaaaaa-----------",
+    "A2 aaaaaaa-------x---",
+    "B -------bbbbbbb----",
+    "B2 -------bbbbbbb-x--",
+  ]) + witnesses(others)
+}
+
+const from_o = Options { origin: :original("O") }
+
+fn flagged(copies: [Witness], options: Options = from_o) -> List<List<Text>> {
+  reconstruct(copies, options).mixtures.map(mixture => copy mixture.copies)
+}
+
+test "a copy that takes changes from two lines is flagged, with its sources" {
+  expect reconstruct(with_two_lines(["X aaaa---bbb--------"]), from_o).mixtures == [
+    Mixture {
+      copies: ["X"],
+      sources: [
+        Source { nearest_copy: "A", places: [0, 1, 2, 3] },
+        Source { nearest_copy: "B", places: [7, 8, 9] },
+      ],
+      changes_saved: 3,
+      rivals: [["A", "A2"], ["B", "B2"]],
+    },
+  ]
+}
+
+test "without a root, a mixture can't be told from the ancestor of its sources, so both are named" {
+  [mixture] =
+    reconstruct(with_two_lines(["X aaaa---bbb--------"])).mixtures else panic("there's one")
+  named = [mixture.copies] + mixture.rivals
+  expect named.has(["X"]) and named.has(["O"])
+}
+
+test "a mixture of distant relatives is plain without a root" {
+  copies = witnesses([
+    "O ------------", "A aaa---------", "A2 aaaaaa------", "B ------bbb---", "B2 ------bbbbbb",
+    "X aa-aa-bb-bb-",
+  ])
+
+  [mixture] = reconstruct(copies).mixtures else panic("there's one")
+  expect mixture.copies == ["X"] and mixture.rivals == []
+  expect mixture.sources.map(source => copy source.nearest_copy).sorted() == ["A2", "B2"]
+}
+
+test "copies of a mixed copy are flagged with it" {
+  expect flagged(with_two_lines(["X aaaa---bbb--------", "Y aaaa---bbb-------y"])) == [["X", "Y"]]
+}
+
+test "a step on the way from one copy to another isn't a mixture" {
+  expect flagged(with_two_lines(["X aaaa--------------"])) == []
+}
+
+test "two matches are too few, unless the caller says so" {
+  copies = with_two_lines(["X aaaa---bb---------"])
+  expect flagged(copies) == []
+  expect flagged(copies, Options { ..from_o, min_mixture_saving: 2 }) == [["X"]]
+}
+
+test "gaps are no evidence of mixing" {
+  expect flagged(with_two_lines(["X aaaa---???--------"])) == []
+  expect flagged(with_two_lines(["X aaaa---???--------", "B3 -------???bbbb---z"])) == []
+}
+
+test "the original is never flagged" {
+  copies = with_two_lines(["X aaaa---bbb--------"])
+  expect not flagged(copies, Options { origin: :original("X") }).any(names => names.has("X"))
+}
+
+test "a mixture's evidence is in the copies, and covers what it saves" (seed: u32) {
+  copies = with_mixtures(seed, 2)
+  for mixture in reconstruct(copies, Options { attempts: 1 }).mixtures {
+    members = copies.filter(witness => mixture.copies.has(witness.name))
+    expect not mixture.sources[0].places.any(place => mixture.sources[1].places.has(place))
+    for source in mixture.sources {
+      expect source.places.size >= mixture.changes_saved >= 3
+      expect not mixture.copies.has(source.nearest_copy)
+      expect source.places.all(place => members.any(it => it.wording[place] is not none))
+    }
+  }
+}
+
+// Twenty copies with gaps and coinciding slips, and some blends of two that differ well.
+fn with_mixtures(seed: Int, count: Size) -> List<Witness> {
+  scribes = Scribes { copies: 20, places: 300, slips: 6, gap_percent: 10 }
+  var copies = grow_family(seed, scribes).witnesses, rng = random.stream(seed, 1)
+  for number in 0..count {
+    a = copy copies[rng.below(20)]
+    b = copy copies[..20].max_by(other => differences(a, other)) else panic("there are copies")
+    copies.push(blend(seed + number, "mixed {number}", a, b))
+  }
+
+  copies
+}
+
+fn differences(a: Witness, b: Witness) -> Int {
+  List.filled_by(a.wording.size, at => at).count(at => {
+    a.wording[at] is some(x) and b.wording[at] is some(y) and x != y
+  })
+}
+
+test "in messy families, most mixed copies are found, and few others are flagged" {
+  set_time_limit(120s)
+  var found = 0, wrong = 0
+  for seed in 0..30 {
+    for names in flagged(with_mixtures(seed, seed % 3), Options { attempts: 1 }) {
+      mixed = names.count(name => name.starts_with("mixed"))
+      found += mixed
+      wrong += Int(mixed == 0)
+    }
+  }
+
+  expect found >= 27 and wrong <= 2
+}
+
+test "copies that are pure noise are seldom flagged" {
+  alarms =
+    List.filled_by(40, seed => flagged(noise(seed, 5 + seed % 8, 30, 3), Options { attempts: 2 }))
+  expect alarms.count(it => not it.is_empty()) <= 2
+}
