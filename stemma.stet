@@ -3,6 +3,8 @@
 
 pub module
 
+part report
+
 import ./core/collapse { collapse }
 import ./core/collation { Collation, collate }
 import ./core/fewest { cheapest_wordings }

@@ -102,3 +102,40 @@ test "a fragment is reported with the other versions that it fits" {
   expect found.change_count == 3
   expect found.loose.map(it => (copy it.name, it.also_fits.size)) == [("blank", 3), ("scrap", 1)]
 }
+
+test "the report draws the tree, and marks what's in doubt" {
+  found = rooted(["O aaaa", "A bbax", "B baby", "C aaaa", "scrap b???"], :original("O"))
+  expect found.report() == """
+    5 changes, with the root at C = O.
+
+    C = O
+    └─ scrap(?): #0 "a" → "b"
+       ├─ A: #1 "a" → "b", #3 "a" → "x" (or elsewhere)
+       └─ B: #2 "a" → "b", #3 "a" → "y" (or elsewhere)
+
+    Copies that fit elsewhere too:
+      scrap: A, B
+
+    """
+}
+
+test "the report says when there's no root, and gives lost wording and conflicts" {
+  found = reconstruct(witnesses(["A baax?p", "B abay?p", "C aab??q", "D aab??p", "E baax?q"]))
+  expect found.report() == """
+    6 changes. There's no root, so any branch may run the other way.
+
+    [lost 0]
+    ├─ A: #0 "a" → "b"
+    │  └─ E: #5 "p" → "q"
+    ├─ D: #2 "a" → "b"
+    │  └─ C: #5 "p" → "q"
+    └─ B: #1 "a" → "b", #3 "x" → "y" (or elsewhere)
+
+    Lost ancestors:
+      [lost 0]: "a", "a", "a", "x" or "y", ?, "p"
+
+    Places that contradict the tree:
+      #5: 1 extra, among the changes on the way to E, C
+
+    """
+}

@@ -52,6 +52,13 @@ test "a mixture of distant relatives is plain without a root" {
   expect mixture.sources.map(source => copy source.nearest_copy).sorted() == ["A2", "B2"]
 }
 
+test "the report names a mixture's sources and its rivals" {
+  report = reconstruct(with_two_lines(["X aaaa---bbb--------"]), from_o).report()
+  expect report.lines().has(
+    "  X: like A at #0 #1 #2 #3, but like B at #7 #8 #9. Or else the mixture is A + A2, or B + B2"
+  )
+}
+
 test "copies of a mixed copy are flagged with it" {
   expect flagged(with_two_lines(["X aaaa---bbb--------", "Y aaaa---bbb-------y"])) == [["X", "Y"]]
 }

@@ -1,0 +1,94 @@
+part of stemma
+
+// Describes the tree and all that was found, for a person to read. Each lost ancestor is numbered
+// by its position in `versions`.
+pub fn Stemma.report(self) -> Text {
+  count = @change_count.with_noun("change", "changes")
+  var out = match @root {
+    some(root) => "{count}, with the root at {@label(root)}.\n"
+    none => "{count}. There's no root, so any branch may run the other way.\n"
+  }
+
+  @add_outline(edit out)
+  lost = List<Size>.filled_by(@versions.size, i => i).filter(i => @versions[i].copies.is_empty())
+  add_section(
+    edit out,
+    "Lost ancestors",
+    lost.map(i => "{@label(i)}: {@versions[i].likely_text()}"),
+  )
+  add_section(edit out, "Places that contradict the tree", @conflicts.map(it => @conflict_text(it)))
+  add_section(
+    edit out,
+    "Copies that seem to mix two sources",
+    @mixtures.map(it => mixture_text(it)),
+  )
+  add_section(edit out, "Copies that fit elsewhere too", @loose.map(it => {
+    "{it.name}: {it.also_fits.map(version => @label(version)).join(", ")}"
+  }))
+
+  out
+}
+
+fn Stemma.label(self, version: Size) -> Text {
+  copies = @versions[version].copies
+  if copies.is_empty() { return "[lost {version}]" }
+
+  // A fragment mustn't look like the sure source of all that's below it.
+  copies
+    .map(name => if @loose.any(it => it.name == name) { "{name}(?)" } else { copy name })
+    .join(" = ")
+}
+
+// The branches are in depth-first order, so each is printed below the version that it comes from.
+fn Stemma.add_outline(self, edit out: Text) {
+  out.add("\n{@label(0)}\n")
+  var last_child = List<Size>.filled(@versions.size, 0)
+  var margins = List<Text>.filled(@versions.size, "")
+  for branch in @branches { last_child[branch.from] = branch.to }
+  for branch in @branches {
+    is_last = last_child[branch.from] == branch.to
+    changes = branch.changes.map(change => change_text(change)).join(", ")
+    out.add(
+      "{margins[branch.from]}{if is_last { "└─" } else { "├─" }} {@label(branch.to)}: {changes}\n"
+    )
+    margins[branch.to] = margins[branch.from] + if is_last { "   " } else { "│  " }
+  }
+}
+
+fn change_text(change: Change) -> Text {
+  doubt = if change.is_certain { "" } else { " (or elsewhere)" }
+  "#{change.place} \"{change.from}\" → \"{change.to}\"{doubt}"
+}
+
+fn Version.likely_text(self) -> Text {
+  var words = @wording.map(reading => if reading is some(text) { "\"{text}\"" } else { "?" })
+  for doubt in @doubts {
+    words[doubt.place] = doubt.wordings.map(text => "\"{text}\"").join(" or ")
+  }
+
+  words.join(", ")
+}
+
+fn Stemma.conflict_text(self, conflict: Conflict) -> Text {
+  ends = conflict.branches.map(i => @label(@branches[i].to)).join(", ")
+  "#{conflict.place}: {conflict.extra_changes} extra, among the changes on the way to {ends}"
+}
+
+fn mixture_text(mixture: Mixture) -> Text {
+  sources = mixture.sources.map(source => {
+    "like {source.nearest_copy} at {source.places.map(place => "#{place}").join(" ")}"
+  })
+
+  var text = "{mixture.copies.join(" + ")}: {sources.join(", but ")}"
+  if not mixture.rivals.is_empty() {
+    text.add(". Or else the mixture is {mixture.rivals.map(it => it.join(" + ")).join(", or ")}")
+  }
+
+  text
+}
+
+fn add_section(edit out: Text, title: Str, lines: [Text]) {
+  if lines.is_empty() { return }
+  out.add("\n{title}:\n")
+  for line in lines { out.add("  {line}\n") }
+}
