@@ -3,18 +3,64 @@
 // The tree is a list of parents, in which node 0 is the top and each other node comes after its
 // parent. Which node is on top makes no difference to the number of changes.
 
+part proofs/fewest
+
+pub spec fn is_tree(parents: [Size]) -> Bool {
+  every node in 1..parents.size { parents[node] < node }
+}
+
+// Says that each node has one of the wordings `0..choices`, and that the known ones are kept.
+pub spec fn is_allowed(wordings: [Size], known: [Size?], choices: Int) -> Bool {
+  wordings.size == known.size and every node in 0..known.size {
+    wordings[node] < choices and (known[node] is none or known[node] == wordings[node])
+  }
+}
+
+// Counts the nodes, among the first `end`, whose wording isn't their parent's.
+pub spec fn changes(parents: [Size], wordings: [Size], end: Int) -> Int {
+  if end <= 1 { return 0 }
+  changes(parents, wordings, end - 1)
+    + Int(wordings.get(end - 1) != inherited_by(parents, wordings, end - 1))
+}
+
+spec fn inherited_by(parents: [Size], wordings: [Size], node: Int) -> Size? {
+  if 0 < node < parents.size { wordings.get(parents[node]) } else { none }
+}
+
 // Returns a wording for each node, out of `0..choices`, that keeps those that are known.
 //
 // In a tie, a node follows its parent, or else takes the lowest number. So a change comes as late
 // as it can, and isn't passed on to copies that have a gap there.
 pub fn cheapest_wordings(parents: [Size], known: [Size?], choices: Size) -> List<Size> {
   require known.size == parents.size, choices > 0
+  require every node in 1..parents.size { parents[node] < node }
+  require every wording in known { (wording else 0) < choices }
+
+  claim is_allowed(result, known, choices)
+  claim every other: [Size] {
+    if is_allowed(other, known, choices) {
+      changes(parents, result, parents.size) <= changes(parents, other, parents.size)
+    }
+  }
 
   objections = count_objections(parents, known, choices)
   var chosen = List<Size>()
   for node in 0..parents.size {
+    invariant chosen.size == node
+    invariant every i in 0..node {
+      is_good_choice(objections[i], known[i], inherited_by(parents, chosen, i), chosen[i])
+    }
+
     inherited = if node > 0 { some(chosen[parents[node]]) } else { none }
     chosen.push(choose(objections[node], known[node], inherited))
+  }
+
+  prove every other: [Size] {
+    if is_allowed(other, known, choices) {
+      changes(parents, chosen, parents.size) <= changes(parents, other, parents.size)
+    }
+  } by {
+    good_choices_are_cheapest(parents, known, choices, objections, chosen, other)
   }
 
   chosen
@@ -23,10 +69,18 @@ pub fn cheapest_wordings(parents: [Size], known: [Size?], choices: Size) -> List
 // Counts, for each node and wording, the children that don't favor that wording. Each would cost
 // exactly one more change, either on its branch or below it.
 fn count_objections(parents: [Size], known: [Size?], choices: Size) -> List<List<Int>> {
+  proved require known.size == parents.size and is_tree(parents) and choices > 0
+
+  claim is_tally(parents, known, choices, result, 1)
+
   var objections = List.filled(parents.size, List.filled(choices, 0))
   for node in reverse 1..parents.size {
+    invariant is_tally(parents, known, choices, objections, max(node, 1))
+
+    spec before = objections
     favored = favorites(objections[node], known[node])
     add_objections(edit objections[parents[node]], favored)
+    proof one_more_is_tallied(parents, known, choices, before, objections, node)
   }
 
   objections
@@ -34,6 +88,9 @@ fn count_objections(parents: [Size], known: [Size?], choices: Size) -> List<List
 
 // A node favors the wordings that are cheapest for itself and all that's below it.
 fn favorites(objections: [Int], known: Size?) -> List<Bool> {
+  claim result.size == objections.size
+  claim every wording in 0..result.size { result[wording] == favors(objections, known, wording) }
+
   if known is some(wording) {
     return List.filled_by(objections.size, other => other == wording)
   }
@@ -43,12 +100,26 @@ fn favorites(objections: [Int], known: Size?) -> List<Bool> {
 }
 
 fn add_objections(edit objections: List<Int>, favored: [Bool]) {
+  proved require favored.size == objections.size
+
+  claim objections.size == favored.size
+  claim every i in 0..favored.size { objections[i] == (old objections)[i] + Int(not favored[i]) }
+
   for wording, is_favored in favored {
+    invariant objections.size == favored.size
+    invariant every i in 0..favored.size {
+      objections[i] == (old objections)[i] + Int(i < wording and not favored[i])
+    }
+
     if not is_favored { objections[wording] += 1 }
   }
 }
 
 fn choose(objections: [Int], known: Size?, inherited: Size?) -> Size {
+  proved require (known else 0) < objections.size
+
+  claim is_good_choice(objections, known, inherited, result)
+
   if known is some(wording) { return wording }
   best = least_opposed(objections)
 
@@ -58,5 +129,7 @@ fn choose(objections: [Int], known: Size?, inherited: Size?) -> Size {
 }
 
 fn least_opposed(objections: [Int]) -> Size {
+  claim result < objections.size and every count in objections { objections[result] <= count }
+
   objections.find_min_by(count => count) else panic("there's a wording to choose")
 }
