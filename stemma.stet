@@ -103,16 +103,21 @@ pub data Loose { name: Text, also_fits: List<Size> }
 
 // Finds a tree that explains the copies with few changes. The order of the copies doesn't matter.
 pub fn reconstruct(witnesses: [Witness], options: Options = Options {}) -> Stemma fails Problem {
+  claim if succeeds {
+    result.change_count == result.branches.sum(branch => branch.changes.size)
+  }
+
+  claim if succeeds {
+    every branch in result.branches { is_accurate(branch, result.versions) }
+  }
+
+  claim if succeeds { (result.root is none) == (options.origin is :unknown) }
+
   collation = collate(witnesses)
   (shape, mixtures) = find_shape(collation, options)
   ties = find_ties(shape, collation)
   versions = word_versions(shape, collation, ties)
-  branches = List.filled_by(versions.size - 1, i => {
-    (from, to) = (shape.parents[i + 1], i + 1)
-    changes = changes_between(versions[from].wording, versions[to].wording, ties[to].forced)
-    Branch { from, to, changes }
-  })
-
+  branches = list_branches(shape, versions, ties)
   root: Size? = if options.origin is :unknown { none } else { 0 }
   conflicts = find_conflicts(branches, collation)
   Stemma {
@@ -124,6 +129,33 @@ pub fn reconstruct(witnesses: [Witness], options: Options = Options {}) -> Stemm
     change_count: branches.sum(branch => branch.changes.size),
     branches,
   }
+}
+
+spec fn is_accurate(branch: Branch, versions: [Version]) -> Bool {
+  branch.from < branch.to < versions.size
+    and lists_differences(
+      branch.changes,
+      versions[branch.from].wording,
+      versions[branch.to].wording,
+    )
+}
+
+// Says that the changes are just the places at which two wordings differ, in order and once each. A
+// gap differs from nothing.
+spec fn lists_differences(changes: [Change], before: [Text?], after: [Text?]) -> Bool {
+  (every change in changes {
+    change.place < before.size
+      and change.place < after.size
+      and before[change.place] == change.from
+      and after[change.place] == change.to
+      and change.from != change.to
+  })
+    and (every i in 1..changes.size { changes[i - 1].place < changes[i].place })
+    and every place in 0..min(before.size, after.size) {
+      if before[place] is some(from) and after[place] is some(to) and from != to {
+        any change in changes { change.place == place }
+      }
+    }
 }
 
 // Returns the position in `versions` at which a copy stands, or none if there's no such copy.
@@ -181,10 +213,32 @@ fn word_versions(shape: Shape, collation: Collation, ties: [Ties]) -> List<Versi
   versions
 }
 
+fn list_branches(shape: Shape, versions: [Version], ties: [Ties]) -> List<Branch> {
+  require shape.parents.size == versions.size
+  require every node in 1..versions.size { shape.parents[node] < node }
+
+  claim every branch in result { is_accurate(branch, versions) }
+
+  var branches = List<Branch>()
+  for to in 1..versions.size {
+    from = shape.parents[to]
+    changes = changes_between(versions[from].wording, versions[to].wording, ties[to].forced)
+    branches.push(Branch { from, to, changes })
+  }
+
+  branches
+}
+
 fn changes_between(before: [Text?], after: [Text?], forced: [Size]) -> List<Change> {
+  require before.size == after.size
+
+  claim lists_differences(result, before, after)
+
   certain = Set.of(forced)
   var changes = List<Change>()
   for place in 0..before.size {
+    invariant lists_differences(changes, before[..place], after[..place])
+
     if before[place] is some(from) and after[place] is some(to) and from != to {
       changes.push(Change { place, from, to, is_certain: certain.has(place) })
     }
