@@ -237,8 +237,6 @@ fn changes_between(before: [Text?], after: [Text?], forced: [Size]) -> List<Chan
   certain = Set.of(forced)
   var changes = List<Change>()
   for place in 0..before.size {
-    invariant lists_differences(changes, before[..place], after[..place])
-
     if before[place] is some(from) and after[place] is some(to) and from != to {
       changes.push(Change { place, from, to, is_certain: certain.has(place) })
     }

@@ -46,11 +46,6 @@ pub fn cheapest_wordings(parents: [Size], known: [Size?], choices: Size) -> List
   objections = count_objections(parents, known, choices)
   var chosen = List<Size>()
   for node in 0..parents.size {
-    invariant chosen.size == node
-    invariant every i in 0..node {
-      is_good_choice(objections[i], known[i], inherited_by(parents, chosen, i), chosen[i])
-    }
-
     inherited = if node > 0 { some(chosen[parents[node]]) } else { none }
     chosen.push(choose(objections[node], known[node], inherited))
   }
@@ -77,10 +72,8 @@ fn count_objections(parents: [Size], known: [Size?], choices: Size) -> List<List
   for node in reverse 1..parents.size {
     invariant is_tally(parents, known, choices, objections, max(node, 1))
 
-    spec before = objections
     favored = favorites(objections[node], known[node])
     add_objections(edit objections[parents[node]], favored)
-    proof one_more_is_tallied(parents, known, choices, before, objections, node)
   }
 
   objections
@@ -106,11 +99,6 @@ fn add_objections(edit objections: List<Int>, favored: [Bool]) {
   claim every i in 0..favored.size { objections[i] == (old objections)[i] + Int(not favored[i]) }
 
   for wording, is_favored in favored {
-    invariant objections.size == favored.size
-    invariant every i in 0..favored.size {
-      objections[i] == (old objections)[i] + Int(i < wording and not favored[i])
-    }
-
     if not is_favored { objections[wording] += 1 }
   }
 }

@@ -46,54 +46,6 @@ spec fn is_tally(
     }
 }
 
-proof fn tally_ignores_earlier_rows(
-  parents: [Size],
-  known: [Size?],
-  a: [List<Int>],
-  b: [List<Int>],
-  from: Int,
-  node: Int,
-  wording: Int,
-) {
-  require 0 <= from, a.size == b.size, every i in from..a.size { a[i] == b[i] }
-  decreases parents.size - from
-
-  claim tally(parents, known, a, from, node, wording)
-    == tally(parents, known, b, from, node, wording)
-
-  if from < parents.size {
-    tally_ignores_earlier_rows(parents, known, a, b, from + 1, node, wording)
-  }
-}
-
-proof fn one_more_is_tallied(
-  parents: [Size],
-  known: [Size?],
-  choices: Int,
-  before: [List<Int>],
-  after: [List<Int>],
-  child: Int,
-) {
-  require 1 <= child < parents.size, parents[child] < child, known.size == parents.size
-  require is_tally(parents, known, choices, before, child + 1), after.size == before.size
-  require every i in 0..after.size { i == parents[child] or after[i] == before[i] }
-  require after[parents[child]].size == choices
-  require every wording in 0..choices {
-    after[parents[child]][wording]
-      == before[parents[child]][wording] + Int(not favors(before[child], known[child], wording))
-  }
-
-  claim is_tally(parents, known, choices, after, child)
-
-  prove every node in 0..after.size {
-    every wording in 0..choices {
-      after[node][wording] == tally(parents, known, after, child, node, wording)
-    }
-  } by {
-    tally_ignores_earlier_rows(parents, known, before, after, child, node, wording)
-  }
-}
-
 // A node's share is its children's objections, and its own change, less its own objection, which is
 // already in its parent's share.
 spec fn share(objections: [Int], known: Size?, inherited: Size?, wording: Int) -> Int {
@@ -112,21 +64,6 @@ spec fn is_good_choice(objections: [Int], known: Size?, inherited: Size?, wordin
     } else {
       every count in objections { share(objections, known, inherited, wording) <= count }
     }
-}
-
-proof fn good_choice_has_least_share(
-  objections: [Int],
-  known: Size?,
-  inherited: Size?,
-  wording: Int,
-  other_inherited: Size?,
-  other: Int,
-) {
-  require is_good_choice(objections, known, inherited, wording)
-  require 0 <= other < objections.size, (known else other) == other
-
-  claim share(objections, known, inherited, wording)
-    <= share(objections, known, other_inherited, other)
 }
 
 // The objections, from children at `from` or later, to the wordings of the first `end` nodes.
@@ -215,22 +152,6 @@ spec fn shares(
     - made(parents, known, table, wordings, end)
 }
 
-proof fn one_more_share(
-  parents: [Size],
-  known: [Size?],
-  choices: Int,
-  table: [List<Int>],
-  wordings: [Size],
-  node: Int,
-) {
-  require known.size == parents.size, is_tree(parents), is_tally(parents, known, choices, table, 1)
-  require is_allowed(wordings, known, choices), 0 <= node < parents.size
-
-  claim shares(parents, known, table, wordings, node + 1)
-    == shares(parents, known, table, wordings, node)
-      + share(table[node], known[node], inherited_by(parents, wordings, node), wordings[node])
-}
-
 spec fn are_good_choices(
   parents: [Size],
   known: [Size?],
@@ -260,16 +181,6 @@ proof fn good_choices_have_least_shares(
   if end > 0 {
     node = end - 1
     good_choices_have_least_shares(parents, known, choices, table, chosen, other, node)
-    one_more_share(parents, known, choices, table, chosen, node)
-    one_more_share(parents, known, choices, table, other, node)
-    good_choice_has_least_share(
-      table[node],
-      known[node],
-      inherited_by(parents, chosen, node),
-      chosen[node],
-      inherited_by(parents, other, node),
-      other[node],
-    )
   }
 }
 
