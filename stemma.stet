@@ -98,7 +98,8 @@ pub data Conflict {
   branches: List<Size>,
 }
 
-// A copy that could just as well stand at other versions, usually because of its gaps.
+// A copy that could just as well stand at other versions, or have been copied from them, usually
+// because of its gaps. `also_fits` has their positions in `versions`.
 pub data Loose { name: Text, also_fits: List<Size> }
 
 // Finds a tree that explains the copies with few changes. The order of the copies doesn't matter.

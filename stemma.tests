@@ -103,6 +103,11 @@ test "a fragment is reported with the other versions that it fits" {
   expect found.loose.map(it => (copy it.name, it.also_fits.size)) == [("blank", 3), ("scrap", 1)]
 }
 
+test "a fragment with a change of its own isn't tied to a source by its gaps" {
+  found = rooted(["A aaaa", "B baaa", "C bbaa", "D bbba", "scrap ???x"], :original("A"))
+  expect found.loose.map(it => (copy it.name, it.also_fits.size)) == [("scrap", 3)]
+}
+
 test "the report draws the tree, and marks what's in doubt" {
   found = rooted(["O aaaa", "A bbax", "B baby", "C aaaa", "scrap b???"], :original("O"))
   expect found.report() == """

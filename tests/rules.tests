@@ -154,19 +154,34 @@ test "a change is certain just if its branch can't do without it" (seed: u32) {
   }
 }
 
-test "a loose copy fits just the versions that could have its wording" (seed: u32) {
+test "a loose copy fits just the versions that could have its wording, or be its source" (
+  seed: u32,
+) {
   found = solved(seed)
   tree = tree_of(found, sample(seed))
-  for (witness, home) in tree.stands {
-    places = List.filled_by(witness.wording.size, place => place)
-    fitting = List<Size>.filled_by(found.versions.size, point => point).filter(point => {
-      point != home and places.all(place => {
+  for i, (witness, home) in tree.stands {
+    touching = found.branches.filter(branch => branch.from == home or branch.to == home)
+    is_alone_at_tip = touching.size == 1 and found.versions[home].copies.size == 1
+    own = touching.filter(_ => is_alone_at_tip)
+    places = List.filled_by(witness.wording.size, place => place).filter(place => {
+      not own.any(branch => branch.changes.any(it => it.place == place and it.is_certain))
+    })
+
+    fitting = List<Size>
+      .filled_by(found.versions.size, point => point)
+      .filter(point => point != home and not own.any(it => it.from == point or it.to == point))
+      .filter(point => places.all(place => {
         text = witness.wording[place] else return true
         tree.allows(place, [point], text)
-      })
-    })
+      }))
 
     listed = found.loose.filter(it => it.name == witness.name).flat_map(it => copy it.also_fits)
     expect listed == fitting
+    for point in listed {
+      var moved = copy tree
+      moved.links.push((point, found.versions.size))
+      moved.stands[i].1 = found.versions.size
+      expect moved.fewest_changes() <= found.change_count
+    }
   }
 }
