@@ -2,14 +2,29 @@
 
 ## Open questions about the spec
 - **When does a change "support" a branch?** A change can often sit on either of two branches at the same cost. We keep a branch only if collapsing it would raise the number of changes.
-- **May a surviving copy be an ancestor?** We say yes. If a copy's own branch is collapsed, the copy stands at the fork, and copies that can't be told apart stand together.
-- **What does "seem to mix two sources" take?** We flag a copy if a second source would save at least three changes (the caller can choose another number), and more than coincidence would explain.
+- **May a surviving copy be an ancestor?** We say yes. If a copy's own branch is collapsed, the copy stands at the fork, and copies that nothing tells apart stand together. That includes a fragment, and two copies that don't overlap at all.
+- **What does "seem to mix two sources" take?** We flag a copy if a second source would save at least three changes (the caller can choose another number), at least a fifth of the copy's changes, and more than coincidence would explain, going by how often changes repeat elsewhere on the tree.
 
 ## Rules that must always hold
 1. The number of changes that I'm told is exactly the fewest that the returned tree needs.
 2. The changes listed on the branches are that many, and they are just what turns the wording at one end into the wording at the other.
 3. Each of my copies is on the tree once, with the wording that I gave it.
-4. A gap is never taken for wording: it joins no copies, costs no change, and is no evidence of mixing.
+4. A gap is never taken for wording: it supports no branch, costs no change, and is no evidence of mixing.
 5. Every branch has a change that it can't do without.
 6. Moving one branch somewhere else never gives a tree with fewer changes.
 7. The tree has no root unless I name an original or an outsider.
+
+## Other rules
+- If an inner branch or a copy's own branch could be collapsed, but not both, the inner one is. Among copies' own branches, the original's goes first and the outsider's last.
+- With an outsider, the root is the version at which it meets the others. If nothing tells it from that version, it stands at the root.
+- Naming an original or an outsider never alters the number of changes.
+- A tree with no root is listed from its middle.
+- In a tie, an ancestor keeps the wording of the version listed above it if it can, and otherwise takes the commonest, and then the first in text order.
+- A copy that has only gaps is accepted, and fits every version.
+- A version's wording has a gap only where every copy has one.
+- A conflict is a place with more changes than it has wordings, less one.
+- Copies that descend from one mixed ancestor are flagged together. Without a root, such a group is at most half of the copies.
+- The original and the outsider are never flagged as mixed.
+- If other copies would settle the same conflict as well, one is flagged and the others are named as its rivals.
+- A blend of a copy and its own direct source looks like a step between them, and isn't flagged.
+- The report marks a loose copy with `(?)`, and a change that isn't certain with `(or elsewhere)`.
