@@ -1,5 +1,7 @@
 // Checks the places that are cited as evidence of mixing against the copies as they were given.
-import stemma { Options, Stemma, reconstruct }
+import random
+import stemma { Mixture, Options, Origin, Stemma, Witness, reconstruct }
+import ../core/families { Scribes, blend, grow_family }
 import ../core/samples { witnesses }
 
 // X mixes the lines of A and B. Each row replaces the copy that has its name, or adds a new one.
@@ -37,4 +39,59 @@ test "a place is inferred where the nearest copy has other wording" {
   expect found.change_count == 21
   expect mixture_lines(found)
     == ["X: like A at #0 #2 #3 (and a relative of A at #1), but like B at #7 #8 #9{rivals}"]
+}
+
+test "the report calls a mixed copy like another just where both have one wording" (seed: u32) {
+  (copies, found) = messy_family(seed)
+  expect mixture_lines(found).map(line => copy line.cut('.').0)
+    == found.mixtures.map(mixture => true_line(mixture, copies))
+}
+
+// Has many gaps and coinciding slips, one mixed copy, and a group of three that come from another.
+// The tree is rooted in any of the three ways.
+fn messy_family(seed: Int) -> (List<Witness>, Stemma) {
+  var rng = random.stream(seed, 1)
+  scribes = Scribes { copies: 20, places: 200, slips: 8, gap_percent: rng.below(30) }
+  var copies = grow_family(seed, scribes).witnesses
+  for members in [1, 3] {
+    sources = rng.sample(copies[..scribes.copies], 2)
+    mixed = blend(seed + members, "mixed", sources[0], sources[1])
+    for _ in 0..members {
+      wording = mixed.wording.map(text => match rng.below(30) {
+        0 => some("b")
+        1..=4 => none
+        else => copy text
+      })
+
+      copies.push(Witness { name: "mixed {copies.size}", wording })
+    }
+  }
+
+  origin = [Origin.unknown, Origin.original("0"), Origin.outsider("0")][rng.below(3)]
+  (copies, reconstruct(copies, Options { origin, attempts: 1 }))
+}
+
+// Looks a place up in the copies, as an editor would.
+fn is_alike(copies: [Witness], names: [Text], other: Str, place: Size) -> Bool {
+  named = copies.first_where(it => it.name == other) else panic("it's one of the copies")
+  text = named.wording[place] else return false
+  copies.any(it => names.has(it.name) and it.wording[place] == text)
+}
+
+// What the report should say of a mixture, before it names any rivals.
+fn true_line(mixture: Mixture, copies: [Witness]) -> Text {
+  sources = mixture.sources.map(source => {
+    name = source.nearest_copy
+    var shared = "", inferred = ""
+    for place in source.places {
+      edit list = if is_alike(copies, mixture.copies, name, place) { shared } else { inferred }
+      list.add(" #{place}")
+    }
+
+    expect not shared.is_empty()
+    brackets = if inferred.is_empty() { "" } else { " (and a relative of {name} at{inferred})" }
+    "like {name} at{shared}{brackets}"
+  })
+
+  "{mixture.copies.join(" + ")}: {sources[0]}, but {sources[1]}"
 }
