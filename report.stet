@@ -75,10 +75,7 @@ fn Stemma.conflict_text(self, conflict: Conflict) -> Text {
 }
 
 fn mixture_text(mixture: Mixture) -> Text {
-  sources = mixture.sources.map(source => {
-    "like {source.nearest_copy} at {source.places.map(place => "#{place}").join(" ")}"
-  })
-
+  sources = mixture.sources.map(source => source_text(source))
   var text = "{mixture.copies.join(" + ")}: {sources.join(", but ")}"
   if not mixture.rivals.is_empty() {
     text.add(". Or else the mixture is {mixture.rivals.map(it => it.join(" + ")).join(", or ")}")
@@ -86,6 +83,19 @@ fn mixture_text(mixture: Mixture) -> Text {
 
   text
 }
+
+fn source_text(source: Source) -> Text {
+  inferred = Set.of(source.inferred)
+  shared = source.places.filter(place => not inferred.has(place))
+  var text = "like {source.nearest_copy} at {places_text(shared)}"
+  if not source.inferred.is_empty() {
+    text.add(" (and a relative of {source.nearest_copy} at {places_text(source.inferred)})")
+  }
+
+  text
+}
+
+fn places_text(places: [Size]) -> Text { places.map(place => "#{place}").join(" ") }
 
 fn add_section(edit out: Text, title: Str, lines: [Text]) {
   if lines.is_empty() { return }

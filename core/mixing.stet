@@ -4,15 +4,18 @@
 // freedom to follow either at each place. It's a suspect if that saves more changes than
 // coincidence would. A mixed copy also makes its sources look mixed, so only the best suspect is
 // flagged, and the search goes on without it.
-import ./collation { Collation }
+import ./collation { Collation, Place }
 import ./draft { Draft, End }
 import ./packed { Mask, count_common }
 
 pub data Source {
   // The surviving copy that's most like this source.
   nearest_copy: Text,
-  // The places at which the mixed wording fits this source and not the other.
+  // The places at which the mixed wording fits this source and not the other, in rising order.
   places: List<Size>,
+  // Those of `places` at which the nearest copy has a gap, or wording that no flagged copy has, in
+  // rising order. At the rest, it shares its wording with a flagged copy.
+  inferred: List<Size> = [],
 }
 
 pub data Mixture {
@@ -269,8 +272,14 @@ fn describe_source(
     (-evidence.count(bit => agrees[bit]), -agrees.count(it => it), packing.own_wordings[witness])
   }) else panic("the sources are among the other copies")
 
-  Source {
-    nearest_copy: collation.names[nearest],
-    places: evidence.map(bit => packing.places[bit]).sorted(),
-  }
+  places = evidence.map(bit => packing.places[bit]).sorted()
+  inferred = places.filter(at => not is_shared(collation.places[at], nearest, suspect.copies))
+  Source { nearest_copy: collation.names[nearest], places, inferred }
+}
+
+// This goes by the copies' own readings. A group's packed wording is its ancestor's, which may
+// leave out what only some of its members have.
+fn is_shared(place: Place, witness: Size, group: [Size]) -> Bool {
+  wording = place.readings[witness] else return false
+  group.any(member => place.readings[member] == wording)
 }

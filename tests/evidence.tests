@@ -1,6 +1,6 @@
 // Checks the places that are cited as evidence of mixing against the copies as they were given.
 import random
-import stemma { Mixture, Options, Origin, Stemma, Witness, reconstruct }
+import stemma { Mixture, Options, Origin, Source, Stemma, Witness, reconstruct }
 import ../core/families { Scribes, blend, grow_family }
 import ../core/samples { witnesses }
 
@@ -30,6 +30,11 @@ const rivals = ". Or else the mixture is A + A2, or B + B2"
 test "a place is inferred where the nearest copy has a gap" {
   found = solved_with([])
   expect found.change_count == 19
+  expect found.mixtures[0].sources == [
+    Source { nearest_copy: "A", places: [0, 1, 2, 3], inferred: [1] },
+    Source { nearest_copy: "B", places: [7, 8, 9], inferred: [] },
+  ]
+
   expect mixture_lines(found)
     == ["X: like A at #0 #2 #3 (and a relative of A at #1), but like B at #7 #8 #9{rivals}"]
 }
@@ -39,6 +44,57 @@ test "a place is inferred where the nearest copy has other wording" {
   expect found.change_count == 21
   expect mixture_lines(found)
     == ["X: like A at #0 #2 #3 (and a relative of A at #1), but like B at #7 #8 #9{rivals}"]
+}
+
+test "with no place inferred, there are no brackets" {
+  expect mixture_lines(solved_with(["A aaaaaaa---------"]))
+    == ["X: like A at #0 #1 #2 #3, but like B at #7 #8 #9{rivals}"]
+}
+
+test "both sources may have inferred places, and those still save changes" {
+  found = solved_with(["B -------?bbbbbb--", "B2 -------b?bbbbb-x"])
+  expect found.mixtures[0].changes_saved == 3
+  expect mixture_lines(found) == [
+    "X: like A at #0 #2 #3 (and a relative of A at #1), "
+      + "but like B at #8 #9 (and a relative of B at #7){rivals}",
+  ]
+}
+
+test "a gap in the mixed copy is neither shared nor inferred" {
+  expect mixture_lines(solved_with(["X ?aaa---bbb------"]))
+    == ["X: like A at #2 #3 (and a relative of A at #1), but like B at #7 #8 #9{rivals}"]
+}
+
+test "a group shares a place if one of its members does" {
+  expect mixture_lines(solved_with(["X ?aaa---bbb------", "Y aaaa---bbb-----y"]))
+    == ["X + Y: like A at #0 #2 #3 (and a relative of A at #1), but like B at #7 #8 #9{rivals}"]
+}
+
+test "one member is enough even if the rest of its group read otherwise" {
+  // C's changes match nothing. Without them, Z's match with A would make it all look like chance.
+  found = solved_with([
+    "A apaaaaa---------",
+    "A2 aaqaaaa-------x-",
+    "C cccccccccccccccc",
+    "X aaaaa--bbbbb---m",
+    "Y aaaaa--bbbbb--ym",
+    "Z apaaa--bbbbb--ym",
+  ])
+
+  expect found.mixtures[0].copies == ["X", "Y", "Z"]
+  expect found.mixtures[0].sources[0]
+    == Source { nearest_copy: "A", places: [0, 1, 2, 3, 4], inferred: [] }
+}
+
+test "a source's inferred places are just those that aren't shared, in rising order" (seed: u32) {
+  (copies, found) = messy_family(seed)
+  for mixture in found.mixtures {
+    for source in mixture.sources {
+      expect source.places == Set.of(source.places).keys().sorted()
+      expect source.inferred
+        == source.places.filter(at => not is_alike(copies, mixture.copies, source.nearest_copy, at))
+    }
+  }
 }
 
 test "the report calls a mixed copy like another just where both have one wording" (seed: u32) {
