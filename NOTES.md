@@ -13,6 +13,8 @@
 5. Every branch has a change that it can't do without.
 6. Moving one branch somewhere else never gives a tree with fewer changes.
 7. The tree has no root unless I name an original or an outsider.
+8. Wherever I'm told that a mixed copy is like a named copy at a place, both have that wording there in what I supplied. For a group, one member does.
+9. Each of a source's places is reported once, as shared or as inferred, and as inferred only if it isn't shared.
 
 ## Other rules
 - If an inner branch or a copy's own branch could be collapsed, but not both, the inner one is. Among copies' own branches, the original's goes first and the outsider's last.

@@ -54,6 +54,15 @@ demo/main.stet is a longer example, with a mixed copy. Build it with `stet build
 
 `reconstruct` fails with a `Problem` if there are no copies, two have one name, their lengths differ, or the origin names a copy that's missing or has only gaps.
 
+## Shared and inferred evidence
+Each of a mixture's two `sources` has the `places` at which the mixed wording fits that source and not the other. The source itself may be lost, so it goes by its `nearest_copy`, the survivor that's most like it.
+
+```text
+X: like A at #0 #2 #3 (and a relative of A at #1), but like B at #7 #8 #9
+```
+- A place is **shared** if the nearest copy has wording there and the flagged copy has the same, both as you gave them. For a flagged group, one member with that wording is enough. You can look these places up in those copies, and cite them.
+- Every other place is **inferred**: the nearest copy has a gap or other wording, and the source's wording is worked out from its relatives on the tree. The source's `inferred` lists these in rising order, and they're in `places` too. The report puts them in brackets, if there are any.
+
 ## What to expect
 - The search moves branches until no single move helps. It returns one tree, and can't promise that no other is better.
 - A mixture is a hint. In made-up families of 10 to 100 copies, with a few hundred places and five or more slips in each copy, nine in ten lone mixtures of two clearly different copies were found. With few places, or with several mixtures among few copies, most are missed. In the families tried that had no mixture, at most 6 in 100 had a copy flagged.
@@ -72,4 +81,4 @@ Tested on generated copies, against a slow model that shares no code with the pa
 - Shared gaps change nothing, and nor does the order of the copies.
 - The conflicts, doubts, certain changes and loose copies are exactly as the model has them.
 
-Finding the true history and the mixed copies is tested on made-up families, and not on real manuscripts.
+Finding the true history and the mixed copies is tested on made-up families, and not on real manuscripts. Which places are shared and which inferred is only tested, in both the result and the report, by looking each one up in those families' copies.
