@@ -1,9 +1,7 @@
 # Notes
 
 ## Open questions about the spec
-- **When does a change "support" a branch?** A change can often sit on either of two branches at the same cost. We keep a branch only if collapsing it would raise the number of changes.
-- **May a surviving copy be an ancestor?** We say yes. If a copy's own branch is collapsed, the copy stands at the fork, and copies that nothing tells apart stand together. That includes a fragment, and two copies that don't overlap at all.
-- **What does "seem to mix two sources" take?** We flag a copy if a second source would save at least three changes (the caller can choose another number), at least a fifth of the copy's changes, and more than coincidence would explain, going by how often changes repeat elsewhere on the tree.
+None.
 
 ## Rules that must always hold
 1. The number of changes that I'm told is exactly the fewest that the returned tree needs.
@@ -17,6 +15,9 @@
 9. Each of a source's places is reported once, as shared or as inferred, and as inferred only if it isn't shared.
 
 ## Other rules
+- A branch is supported, and kept, only if collapsing it would raise the number of changes. A change that could sit on another branch at the same cost isn't enough.
+- A surviving copy may be an ancestor. If a copy's own branch is collapsed, the copy stands at the fork, and copies that nothing tells apart stand together. That includes a fragment, and two copies that don't overlap at all.
+- A copy is flagged as mixed if a second source would save at least three changes (the caller can choose another number), at least a fifth of the copy's changes, and more than coincidence would explain, going by how often changes repeat elsewhere on the tree.
 - If an inner branch or a copy's own branch could be collapsed, but not both, the inner one is. Among copies' own branches, the original's goes first and the outsider's last.
 - With an outsider, the root is the version at which it meets the others. If nothing tells it from that version, it stands at the root.
 - Naming an original or an outsider never alters the number of changes.
