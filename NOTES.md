@@ -27,6 +27,7 @@ None.
 - A version's wording has a gap only where every copy has one.
 - A conflict is a place with more changes than it has wordings, less one.
 - Copies that descend from one mixed ancestor are flagged together. Without a root, such a group is at most half of the copies.
+- A fragment isn't named in a mixed group, or in a rival one, if it has gaps wherever the group departs from one of its sources and fits that source just as well. Nor is its wording counted as the group's evidence.
 - The original and the outsider are never flagged as mixed.
 - If other copies would settle the same conflict as well, one is flagged and the others are named as its rivals.
 - A blend of a copy and its own direct source looks like a step between them, and isn't flagged.

@@ -114,6 +114,11 @@ pub fn Draft.can_move(self, piece: End) -> Bool { not @is_tip(@across[piece]) }
 // The two ends that would be joined if the piece were taken off.
 pub fn Draft.present_site(self, piece: End) -> (End, End) { @children(@across[piece]) }
 
+// The changes that it takes to have a piece where it is now.
+pub fn Draft.present_cost(self, piece: End) -> Int {
+  @packing.count_clashes(@sides[piece], @sides[@across[piece]])
+}
+
 // Visits each branch that would be left without the piece, starting where the piece is now. `visit`
 // gets one of the branch's ends, and the cheapest wordings for its two sides.
 pub fn Draft.each_site(edit self, piece: End, visit: fn(Packing, End, Row, Row)) {

@@ -51,6 +51,8 @@ type Trial {
   piece: End,
   misfits: Mask,
   sources: [Mask; 2],
+  // An end of each source's branch.
+  source_sites: [End; 2],
   // The changes on those two sources' branches and between them.
   span: Size,
   // The changes on the branch that the piece is attached to now.
@@ -60,6 +62,8 @@ type Trial {
 type Suspect {
   trial: Trial,
   copies: List<Size>,
+  // The piece's other copies, which are only there because of their gaps.
+  strays: List<Size>,
   saved: Size,
   // The changes that it would still need with both sources.
   unexplained: Size,
@@ -77,7 +81,7 @@ pub fn find_mixtures(
   var draft = tree, mixtures = List<Mixture>(), set_aside = List<(Suspect, Mixture)>()
   loop {
     background = measure_background(draft, collation)
-    suspects = find_suspects(edit draft, guide, min_saving)
+    suspects = find_suspects(edit draft, collation, guide, min_saving)
     suspect = suspects.min_by(it => it.rank(background, collation)) else break
     set_aside.push((suspect, describe(suspect, suspects, draft, collation)))
     rate = background.rate_without(suspect)
@@ -87,7 +91,7 @@ pub fn find_mixtures(
       }
     }
 
-    remaining = background.copies - suspect.copies.size
+    remaining = background.copies - suspect.piece_size()
     if set_aside.size > (if remaining >= min_background { max_set_aside } else { 0 }) { break }
 
     // The mixed copy may have pulled its sources together.
@@ -104,14 +108,21 @@ fn Suspect.rank(self, background: Background, collation: Collation) -> (Bool, In
   (@is_chance(background.rate_without(self), collation), -@saved, @unexplained, @copies.size)
 }
 
-fn find_suspects(edit draft: Draft, guide: Size?, min_saving: Int) -> List<Suspect> {
+fn Suspect.piece_size(self) -> Size { @copies.size + @strays.size }
+
+fn find_suspects(
+  edit draft: Draft,
+  collation: Collation,
+  guide: Size?,
+  min_saving: Int,
+) -> List<Suspect> {
   copy_count = draft.copies().size
   var suspects = List<Suspect>()
   for piece in draft.ends() {
     if not draft.can_move(piece) { continue }
 
     // What descends from the piece mustn't include the root. Without one, it's the smaller side.
-    copies = draft.copies_in(piece)
+    var copies = draft.copies_in(piece)
     may_hold_root = if guide is some(witness) {
       copies.has(witness)
     } else {
@@ -120,12 +131,19 @@ fn find_suspects(edit draft: Draft, guide: Size?, min_saving: Int) -> List<Suspe
 
     if may_hold_root { continue }
 
-    trial = try_two_sources(edit draft, piece, min_saving) else continue
-    left = count_common(trial.sources[0], trial.sources[1])
-    saved = packed.count(trial.misfits) - left
-    unexplained = left + draft.own_wordings(piece)
+    var trial = try_two_sources(edit draft, piece, min_saving) else continue
+    if trial.saved() < min_saving { continue }
+    strays = find_strays(edit draft, trial, copies, collation)
+    if not strays.is_empty() {
+      copies.retain(witness => not strays.has(witness))
+      if copies.is_empty() { continue }
+      trial.retain(bit => has_wording(collation.places[draft.packing.places[bit]], copies))
+    }
+
+    saved = trial.saved()
+    unexplained = trial.left() + if copies is [lone] { draft.own_wordings(lone) } else { 0 }
     if saved >= min_saving and unexplained <= saved * max_unexplained_per_saved {
-      suspects.push(Suspect { trial, copies, saved, unexplained })
+      suspects.push(Suspect { trial, copies, strays, saved, unexplained })
     }
   }
 
@@ -158,9 +176,53 @@ fn try_two_sources(edit draft: Draft, piece: End, min_saving: Int) -> Trial? {
     piece,
     misfits: sites[0],
     sources: [sites[first], sites[second]],
+    source_sites: [ends[first], ends[second]],
     span: [first, second].sum(i => packed.count(sites[i]) - left + lengths[i]),
     site_length: lengths[0],
   }
+}
+
+// Finds the copies that have gaps wherever the piece departs from one of its sources, and would fit
+// that source as well as they fit the piece. The search leaves such a fragment wherever it lands.
+fn find_strays(
+  edit draft: Draft,
+  trial: Trial,
+  copies: [Size],
+  collation: Collation,
+) -> List<Size> {
+  var strays = List<Size>()
+  for i, misfits in trial.sources {
+    departures = packed.members(misfits).map(bit => draft.packing.places[bit])
+    fragments = copies
+      .filter(witness => departures.all(at => collation.places[at].readings[witness] is none))
+      .map(witness => (witness, draft.present_cost(witness)))
+    if fragments.is_empty() { continue }
+    draft.each_site(trial.piece, (packing, site, near, far) => {
+      if site != trial.source_sites[i] { return }
+      for (witness, cost) in fragments {
+        if packing.cost_to_attach(packing.rows[witness], near, far, cost + 1) <= cost {
+          _ = strays.push_unique(witness)
+        }
+      }
+    })
+  }
+
+  strays
+}
+
+// Counts the places that fit neither source.
+fn Trial.left(self) -> Size { count_common(@sources[0], @sources[1]) }
+
+fn Trial.saved(self) -> Int { packed.count(@misfits) - @left() }
+
+// Keeps just some of the packed places.
+fn Trial.retain(edit self, keep: fn(Size) -> Bool) {
+  packed.retain(edit @misfits, keep)
+  for edit misfits in @sources { packed.retain(edit misfits, keep) }
+}
+
+fn has_wording(place: Place, group: [Size]) -> Bool {
+  group.any(member => place.readings[member] is not none)
 }
 
 // How often changes coincide on the tree as a whole.
@@ -200,7 +262,7 @@ fn Background.rate_without(self, suspect: Suspect) -> F64 {
   }
 
   // A match between neighboring branches looks like one change, so a small tree shows only a few.
-  others = @copies - suspect.copies.size
+  others = @copies - suspect.piece_size()
   visible = max(F64(others - 3), 0.5) / F64(others)
   F64(coincidences) / (visible * F64(@changes).powi(2))
 }
@@ -224,14 +286,16 @@ fn Suspect.is_chance(self, rate: F64, collation: Collation) -> Bool {
 fn describe(suspect: Suspect, suspects: [Suspect], draft: Draft, collation: Collation) -> Mixture {
   var sources = suspect.evidence().map(bits => describe_source(bits, suspect, draft, collation))
   sources.sort_by(source => (-source.places.size, source.nearest_copy[..]))
+
+  // Two pieces may differ only by their strays.
+  var rivals =
+    suspects.filter(other => other.is_rival_of(suspect)).map(it => it.names(collation)).sorted()
+  rivals.dedup()
   Mixture {
     copies: suspect.names(collation),
     sources: [sources[0], sources[1]],
     changes_saved: suspect.saved,
-    rivals: suspects
-      .filter(other => other.is_rival_of(suspect))
-      .map(it => it.names(collation))
-      .sorted(),
+    rivals,
   }
 }
 

@@ -78,6 +78,59 @@ test "gaps are no evidence of mixing" {
   expect flagged(with_two_lines(["X aaaa---???--------", "B3 -------???bbbb---z"])) == []
 }
 
+// The different answers that the search's seeds give, since each puts a loose copy somewhere else.
+fn mixtures_by_any_seed(copies: [Witness]) -> List<List<Mixture>> {
+  var answers = List<List<Mixture>>()
+  for seed in 0..60 {
+    _ = answers.push_unique(reconstruct(copies, Options { ..from_o, seed }).mixtures)
+  }
+
+  answers
+}
+
+test "a fragment that fits one source alone is neither flagged nor a rival" {
+  copies = with_two_lines(["X aaaa---bbb-------z"])
+  fragment = witnesses([each("blank ??????????????????", "scrap ????????????????-?")])
+  expect mixtures_by_any_seed(copies + fragment) == mixtures_by_any_seed(copies)
+}
+
+test "a fragment of one source isn't named for having some of the evidence" {
+  copies = with_two_lines(["X aaaa---bbb-------z", "scrap ???????bb?????????"])
+  named = mixtures_by_any_seed(copies).map(found => found.flat_map(it => [it.copies] + it.rivals))
+
+  // The first is a known limit: a fragment that lands between X and its second source hides X.
+  expect named.sorted() == [[["A", "A2"]], [["X"], ["A", "A2"], ["B", "B2"]]]
+}
+
+test "a blank copy doesn't get a copy with too many changes of its own flagged" {
+  var copies = with_two_lines(["X aaaa---bbb--------"])
+  for edit witness in copies {
+    witness.wording.grow_by(13, if witness.name == "X" { "z" } else { "-" })
+  }
+
+  blank = Witness { name: "blank", wording: List<Text?>.filled(31, none) }
+  for mixtures in mixtures_by_any_seed(copies) + mixtures_by_any_seed(copies + [blank]) {
+    expect not mixtures.any(mixture => mixture.copies.has("X"))
+  }
+}
+
+test "a fragment of one source doesn't fill a mixed group's gap with evidence" {
+  copies =
+    with_two_lines(["X ?aaaa--bbb------m-", "Y ?aaaa--bbb------my", "scrap aa????????????????"])
+  groups = mixtures_by_any_seed(copies).flat_map(it => copy it).filter(it => it.copies.has("X"))
+  expect not groups.is_empty()
+  for mixture in groups {
+    expect mixture.copies == ["X", "Y"] and mixture.sources[0].places == [1, 2, 3, 4]
+  }
+}
+
+test "a fragment is named with a mixed group if it shares a slip with one of them" {
+  copies =
+    with_two_lines(["X aaaa---bbb------m-", "Y aaaa---bbb------my", "scrap ?????????????????y"])
+  [mixture] = reconstruct(copies, from_o).mixtures else panic("there's one")
+  expect ([mixture.copies] + mixture.rivals).has(["X", "Y", "scrap"])
+}
+
 test "the original is never flagged" {
   copies = with_two_lines(["X aaaa---bbb--------"])
   expect not flagged(copies, Options { origin: :original("X") }).any(names => names.has("X"))
