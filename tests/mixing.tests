@@ -82,7 +82,7 @@ test "gaps are no evidence of mixing" {
 fn mixtures_by_any_seed(copies: [Witness]) -> List<List<Mixture>> {
   var answers = List<List<Mixture>>()
   for seed in 0..60 {
-    _ = answers.push_unique(reconstruct(copies, Options { ..from_o, seed }).mixtures)
+    answers.push_unique(reconstruct(copies, Options { ..from_o, seed }).mixtures)
   }
 
   answers

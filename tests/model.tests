@@ -1,5 +1,7 @@
 // A slow, plain count of the changes that a tree needs. It uses none of the package's own code.
+import random
 import stemma { Stemma, Witness }
+import ../core/samples { noise }
 
 pub data Tree {
   links: List<(Int, Int)>,
@@ -21,51 +23,64 @@ pub fn tree_of(found: Stemma, witnesses: [Witness]) -> Tree {
 }
 
 pub fn Tree.fewest_changes(self) -> Int {
-  List.filled_by(@stands[0].0.wording.size, place => @fewest_changes_at(place)).sum()
+  steps = @steps_from(@stands[0].1)
+  List.filled_by(@stands[0].0.wording.size, place => @count_along(steps, place, [])).sum()
 }
 
-pub fn Tree.fewest_changes_at(self, place: Int) -> Int {
-  @costs(@stands[0].1, none, place, @wordings_at(place)).min() else 0
+// `fixed` gives some points a wording, besides those that the copies do.
+pub fn Tree.fewest_changes_at(self, place: Int, fixed: [(Int, Text)] = []) -> Int {
+  @count_along(@steps_from(@stands[0].1), place, fixed)
 }
 
 pub fn Tree.wordings_at(self, place: Int) -> List<Text> {
   Set.of(@stands.filter_map(((witness, _)) => copy witness.wording[place])).keys()
 }
 
-// The fewest changes at `point` and beyond it, for each wording that it might have.
-fn Tree.costs(self, point: Int, came_from: Int?, place: Int, wordings: [Text]) -> List<Int> {
-  var costs = List.filled(wordings.size, 0)
+// Works inward, finding the fewest changes at and beyond each point for each wording it might have.
+fn Tree.count_along(self, steps: [(Int, Int)], place: Int, fixed: [(Int, Text)]) -> Int {
+  var known = copy fixed
   for (witness, home) in @stands {
-    if home != point { continue }
-    own = witness.wording[place] else continue
+    if witness.wording[place] is some(text) { known.push((home, text)) }
+  }
+
+  wordings = @wordings_at(place)
+  last_point = (steps.map(((_, far)) => far) + [@stands[0].1]).max() else 0
+  var costs = List.filled(last_point + 1, List.filled(wordings.size, 0))
+  for (point, text) in known {
     for i, wording in wordings {
-      costs[i] += if wording == own { 0 } else { impossible }
+      if wording != text { costs[point][i] += impossible }
     }
   }
 
-  for next in @neighbors(point) {
-    if came_from == next { continue }
-    beyond = @costs(next, point, place, wordings)
-    for i in 0..costs.size { costs[i] += min(beyond[i], (beyond.min() else 0) + 1) }
+  for (near, far) in reverse steps {
+    changed = (costs[far].min() else 0) + 1
+    for i in 0..wordings.size { costs[near][i] += min(costs[far][i], changed) }
   }
 
-  costs
+  costs[@stands[0].1].min() else 0
 }
 
-fn Tree.neighbors(self, point: Int) -> List<Int> {
-  @links.filter(((a, b)) => a == point or b == point).map(((a, b)) => a + b - point)
+// The links that lead away from `start`, nearest first, each with its near end first.
+fn Tree.steps_from(self, start: Int) -> List<(Int, Int)> {
+  var points: List<Int> = [start], steps = List<(Int, Int)>(), at = 0
+  while points.get(at) is some(near) {
+    for (a, b) in @links {
+      far = a + b - near
+      if (a == near or b == near) and not points.has(far) {
+        points.push(far)
+        steps.push((near, far))
+      }
+    }
+
+    at += 1
+  }
+
+  steps
 }
 
 // The points that can be reached from `start`.
 pub fn Tree.reach(self, start: Int) -> List<Int> {
-  var found: List<Int> = [start]
-  for _ in @links {
-    for point in copy found {
-      for next in @neighbors(point) { _ = found.push_unique(next) }
-    }
-  }
-
-  found
+  [start] + @steps_from(start).map(((_, far)) => far)
 }
 
 pub fn Tree.with_branch_collapsed(self, branch: Int) -> Tree {
@@ -109,8 +124,23 @@ pub fn Tree.rearrangements(self) -> List<Tree> {
 
 // Says whether some points can be given a wording at a place without costing a change.
 pub fn Tree.allows(self, place: Int, points: [Int], text: Str) -> Bool {
-  var wording = List<Text?>.filled(place + 1, none), tree = copy self
-  wording[place] = text
-  for point in points { tree.stands.push((Witness { name: "", wording }, point)) }
-  tree.fewest_changes_at(place) == @fewest_changes_at(place)
+  @fewest_changes_at(place, points.map(point => (point, copy text))) == @fewest_changes_at(place)
+}
+
+test "the model's count is what trying every wording gives" (seed: u32) {
+  var rng = random.new(seed)
+  links = List.filled_by(5, i => (rng.below(i + 1), i + 1))
+  (witnesses, homes) = (noise(seed, 4, 1, 3), rng.sample([0, 1, 2, 3, 4, 5], 4))
+  tree = Tree { links, stands: List.filled_by(4, i => (copy witnesses[i], homes[i])) }
+  var fewest = links.size
+  for attempt in 0..3.pow(6) {
+    var texts = List.filled_by(6, point => "{attempt / 3.pow(point) % 3}")
+    for (witness, home) in tree.stands {
+      if witness.wording[0] is some(text) { texts[home] = text }
+    }
+
+    fewest = min(fewest, links.count(((a, b)) => texts[a] != texts[b]))
+  }
+
+  expect tree.fewest_changes() == fewest
 }

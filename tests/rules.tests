@@ -1,34 +1,26 @@
-// Tries the rules in NOTES.md on small, messy sets of copies, against the plain model.
+// Tries the rules in NOTES.md against the plain model. Each is tried on many small, messy sets of
+// copies, and `expect_every_rule` tries them all on larger ones. Those take up to a second each, so
+// they get a fixed number of seeds.
 import random
-import stemma { Conflict, Options, Origin, Stemma, Witness, reconstruct }
+import stemma { Conflict, Options, Origin, reconstruct }
 import ../core/samples { noise }
-import ./model { tree_of }
-
-// Stet's generated values lean toward the smallest, so these come from the seed instead.
-fn sample(seed: u32) -> List<Witness> {
-  var rng = random.new(seed)
-  noise(seed, rng.between(1, 9), rng.between(0, 8), rng.between(2, 4))
-}
-
-// Roots the tree in any of the three ways, by any copy that has some wording.
-fn solved(seed: u32) -> Stemma {
-  witnesses = sample(seed)
-  var origins: List<Origin> = [:unknown], rng = random.stream(seed, 1)
-  if rng.choice(witnesses.filter(it => it.wording.any(text => text is not none))) is some(guide) {
-    origins.extend([Origin.original(guide.name), Origin.outsider(guide.name)])
-  }
-
-  reconstruct(witnesses, Options { origin: origins[rng.below(origins.size)] })
-}
+import ./drawn { Solved, damaged_family, long_texts, many_wordings, sample, solve, solved }
 
 test "the number of changes is the fewest that the tree needs" (seed: u32) {
-  witnesses = sample(seed)
-  found = solved(seed)
-  expect found.change_count == tree_of(found, witnesses).fewest_changes()
+  expect_fewest(solved(seed))
+}
+
+fn expect_fewest(run: Solved) {
+  Solved { found, tree, .. } = run
+  expect found.change_count == tree.fewest_changes()
 }
 
 test "each branch's changes turn one end into the other, and they add up" (seed: u32) {
-  found = solved(seed)
+  expect_accurate_changes(solved(seed))
+}
+
+fn expect_accurate_changes(run: Solved) {
+  found = run.found
   var count = 0
   for branch in found.branches {
     var wording = copy found.versions[branch.from].wording
@@ -45,10 +37,13 @@ test "each branch's changes turn one end into the other, and they add up" (seed:
 }
 
 test "it's one tree, with each copy on it once, in its own words" (seed: u32) {
-  witnesses = sample(seed)
-  found = solved(seed)
+  expect_one_tree(solved(seed))
+}
+
+fn expect_one_tree(run: Solved) {
+  Solved { witnesses, found, tree, .. } = run
   expect found.branches.size == found.versions.size - 1
-  expect tree_of(found, witnesses).reach(0).size == found.versions.size
+  expect tree.reach(0).size == found.versions.size
   expect found.versions.flat_map(version => copy version.copies).sorted()
     == witnesses.map(witness => copy witness.name).sorted()
   for witness in witnesses {
@@ -58,9 +53,11 @@ test "it's one tree, with each copy on it once, in its own words" (seed: u32) {
 }
 
 test "collapsing any branch would cost a change" (seed: u32) {
-  witnesses = sample(seed)
-  found = solved(seed)
-  tree = tree_of(found, witnesses)
+  expect_every_branch_needed(solved(seed))
+}
+
+fn expect_every_branch_needed(run: Solved) {
+  Solved { found, tree, .. } = run
   for branch in 0..tree.links.size {
     expect tree.with_branch_collapsed(branch).fewest_changes() > found.change_count
   }
@@ -68,11 +65,23 @@ test "collapsing any branch would cost a change" (seed: u32) {
 
 test "moving a branch never saves a change, even after one attempt" (seed: u32) {
   set_time_limit(120s)
-  witnesses = noise(seed, 8, 8, 3)
-  found = reconstruct(witnesses, Options { attempts: 1 })
-  for other in tree_of(found, witnesses).rearrangements() {
-    expect other.fewest_changes() >= found.change_count
-  }
+  expect_no_better_move(solve(seed, noise(seed, 8, 8, 3), attempts: 1))
+}
+
+test "moving a branch saves no change among hundreds of places" {
+  set_time_limit(120s)
+  seed = each(0..20)
+  expect_no_better_move(solve(seed, long_texts(seed), attempts: 1))
+}
+
+test "moving a branch saves no change among dozens of copies" {
+  set_time_limit(120s)
+  seed = each(0..40)
+  expect_no_better_move(solve(seed, many_wordings(seed), attempts: 1))
+}
+
+fn expect_no_better_move(run: Solved) {
+  for other in run.tree.rearrangements() { expect other.fewest_changes() >= run.found.change_count }
 }
 
 test "gaps that some copies share change nothing" (seed: u32, has_gap: [Bool; 9]) {
@@ -113,9 +122,11 @@ test "there's a root just when it's asked for, and it costs nothing" (seed: u32)
 }
 
 test "the conflicts are the places that need more changes than any tree would" (seed: u32) {
-  witnesses = sample(seed)
-  found = solved(seed)
-  tree = tree_of(found, witnesses)
+  expect_conflicts(solved(seed))
+}
+
+fn expect_conflicts(run: Solved) {
+  Solved { witnesses, found, tree, .. } = run
   var expected = List<Conflict>()
   for place in 0..witnesses[0].wording.size {
     extra_changes = tree.fewest_changes_at(place) - max(tree.wordings_at(place).size - 1, 0)
@@ -128,9 +139,10 @@ test "the conflicts are the places that need more changes than any tree would" (
   expect found.conflicts == expected
 }
 
-test "the doubts are just the ties" (seed: u32) {
-  found = solved(seed)
-  tree = tree_of(found, sample(seed))
+test "the doubts are just the ties" (seed: u32) { expect_doubts(solved(seed)) }
+
+fn expect_doubts(run: Solved) {
+  Solved { found, tree, .. } = run
   for point, version in found.versions {
     for place in 0..version.wording.size {
       allowed = tree.wordings_at(place).filter(text => tree.allows(place, [point], text))
@@ -142,8 +154,11 @@ test "the doubts are just the ties" (seed: u32) {
 }
 
 test "a change is certain just if its branch can't do without it" (seed: u32) {
-  found = solved(seed)
-  tree = tree_of(found, sample(seed))
+  expect_certain_changes(solved(seed))
+}
+
+fn expect_certain_changes(run: Solved) {
+  Solved { found, tree, .. } = run
   for branch in found.branches {
     expect branch.changes.any(change => change.is_certain)
     for change in branch.changes {
@@ -157,8 +172,11 @@ test "a change is certain just if its branch can't do without it" (seed: u32) {
 test "a loose copy fits just the versions that could have its wording, or be its source" (
   seed: u32,
 ) {
-  found = solved(seed)
-  tree = tree_of(found, sample(seed))
+  expect_loose_copies(solved(seed))
+}
+
+fn expect_loose_copies(run: Solved) {
+  Solved { found, tree, .. } = run
   for i, (witness, home) in tree.stands {
     touching = found.branches.filter(branch => branch.from == home or branch.to == home)
     is_alone_at_tip = touching.size == 1 and found.versions[home].copies.size == 1
@@ -184,4 +202,33 @@ test "a loose copy fits just the versions that could have its wording, or be its
       expect moved.fewest_changes() <= found.change_count
     }
   }
+}
+
+fn expect_every_rule(run: Solved) {
+  expect_fewest(run)
+  expect_accurate_changes(run)
+  expect_one_tree(run)
+  expect_every_branch_needed(run)
+  expect_conflicts(run)
+  expect_doubts(run)
+  expect_certain_changes(run)
+  expect_loose_copies(run)
+}
+
+test "the rules hold for hundreds of disputed places" {
+  set_time_limit(120s)
+  seed = each(0..20)
+  expect_every_rule(solve(seed, long_texts(seed)))
+}
+
+test "the rules hold for dozens of copies with many wordings" {
+  set_time_limit(120s)
+  seed = each(0..40)
+  expect_every_rule(solve(seed, many_wordings(seed), attempts: 2))
+}
+
+test "the rules hold for a damaged family of a real size" {
+  set_time_limit(120s)
+  seed = each(0..10)
+  expect_every_rule(solve(seed, damaged_family(seed, 25, 300), attempts: 2))
 }

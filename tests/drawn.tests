@@ -1,0 +1,62 @@
+// Draws sets of copies and options for the tests of the rules.
+//
+// Stet's generated values lean toward the smallest, so these come from a seed instead.
+import random
+import stemma { Options, Origin, Stemma, Witness, reconstruct }
+import ../core/families { Scribes, blend, grow_family }
+import ../core/samples { noise }
+import ./model { Tree, tree_of }
+
+// One call of `reconstruct`, with the model of the tree that it returned.
+pub data Solved { witnesses: List<Witness>, options: Options, found: Stemma, tree: Tree }
+
+// Roots the tree in any of the three ways, by any copy that has some wording.
+pub fn solve(seed: Int, witnesses: [Witness], attempts: Int = 10) -> Solved {
+  var origins: List<Origin> = [:unknown], rng = random.stream(seed, 1)
+  if rng.choice(witnesses.filter(it => it.wording.any(text => text is not none))) is some(guide) {
+    origins.extend([Origin.original(guide.name), Origin.outsider(guide.name)])
+  }
+
+  options = Options { origin: origins[rng.below(origins.size)], attempts, seed: rng.below(100) }
+  found = reconstruct(witnesses, options)
+  Solved { witnesses, options, tree: tree_of(found, witnesses), found }
+}
+
+// Small and messy, so that ties are common.
+pub fn sample(seed: Int) -> List<Witness> {
+  var rng = random.new(seed)
+  noise(seed, rng.between(1, 9), rng.between(0, 8), rng.between(2, 4))
+}
+
+pub fn solved(seed: Int) -> Solved { solve(seed, sample(seed)) }
+
+// The search packs places 256 at a time. These copies disagree at enough to need several blocks.
+pub fn long_texts(seed: Int) -> List<Witness> {
+  var rng = random.new(seed)
+  noise(seed, rng.between(7, 8), rng.between(400, 800), rng.between(3, 4))
+}
+
+pub fn many_wordings(seed: Int) -> List<Witness> {
+  var rng = random.new(seed)
+  noise(seed, rng.between(15, 30), rng.between(5, 12), rng.between(5, 15))
+}
+
+// A family with gaps, coinciding slips, a mixed copy and two fragments.
+pub fn damaged_family(seed: Int, copies: Size, places: Size) -> List<Witness> {
+  var rng = random.stream(seed, 2)
+  scribes = Scribes { copies, places, slips: rng.between(2, 10), gap_percent: rng.below(30) }
+  var witnesses = grow_family(seed, scribes).witnesses
+  sources = rng.sample(witnesses, 2)
+  witnesses.push(blend(seed, "mixed", sources[0], sources[1]))
+  for number, whole in rng.sample(witnesses, 2) {
+    start = rng.below(places)
+    end = start + rng.below(places / 3)
+    wording = List<Text?>.filled_by(places, at => {
+      if start <= at < end { copy whole.wording[at] } else { none }
+    })
+
+    witnesses.push(Witness { name: "scrap {number}", wording })
+  }
+
+  witnesses
+}
