@@ -83,6 +83,13 @@ pub fn Tree.reach(self, start: Int) -> List<Int> {
   [start] + @steps_from(start).map(((_, far)) => far)
 }
 
+// Names the copy that has a point to itself, if the point has just one link.
+pub fn Tree.lone_copy_at_tip(self, point: Int) -> Text? {
+  if @links.count(((a, b)) => a == point or b == point) != 1 { return none }
+  [(witness, _)] = @stands.filter(((_, home)) => home == point) else return none
+  witness.name
+}
+
 pub fn Tree.with_branch_collapsed(self, branch: Int) -> Tree {
   (kept, gone) = @links[branch]
   var tree = copy self
