@@ -47,7 +47,9 @@ pub fn damaged_family(seed: Int, copies: Size, places: Size) -> List<Witness> {
   scribes = Scribes { copies, places, slips: rng.between(2, 10), gap_percent: rng.below(30) }
   var witnesses = grow_family(seed, scribes).witnesses
   sources = rng.sample(witnesses, 2)
-  witnesses.push(blend(seed, "mixed", sources[0], sources[1]))
+  var mixed = blend(seed, "mixed", sources[0], sources[1])
+  for _ in 0..rng.below(3) { mixed.wording[rng.below(places)] = "its own" }
+  witnesses.push(mixed)
   for number, whole in rng.sample(witnesses, 2) {
     start = rng.below(places)
     end = start + rng.below(places / 3)

@@ -2,6 +2,7 @@ import random
 import stemma { Mixture, Options, Source, Witness, reconstruct }
 import ../core/families { Scribes, blend, grow_family }
 import ../core/samples { noise, witnesses }
+import ./drawn { damaged_family, solve }
 
 // A and B each made their own changes to O.
 fn with_two_lines(others: [Str]) -> List<Witness> {
@@ -145,6 +146,28 @@ test "a mixture's evidence is in the copies, and covers what it saves" (seed: u3
       expect source.places.size >= mixture.changes_saved >= 3
       expect not mixture.copies.has(source.nearest_copy)
       expect source.places.all(place => members.any(it => it.wording[place] is not none))
+    }
+  }
+}
+
+test "the original and the outsider are never named, nor most of an unrooted family" (seed: u32) {
+  run = solve(seed, damaged_family(seed, 4 + Int(seed % 9), 100), attempts: 1)
+  for names in run.found.mixtures.flat_map(it => [it.copies] + it.rivals) {
+    match run.options.origin {
+      :unknown => expect names.size * 2 <= run.witnesses.size
+      :original(name) | :outsider(name) => expect not names.has(name)
+    }
+  }
+}
+
+test "among fragments, all the evidence is still wording that a flagged copy has" (seed: u32) {
+  run = solve(seed, damaged_family(seed, 12, 100), attempts: 1)
+  for mixture in run.found.mixtures {
+    members = run.witnesses.filter(witness => mixture.copies.has(witness.name))
+    for source in mixture.sources {
+      expect source.places.size >= mixture.changes_saved >= 3
+      expect source.places.all(place => members.any(it => it.wording[place] is not none))
+      expect source.inferred.size < source.places.size
     }
   }
 }

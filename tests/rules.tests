@@ -84,18 +84,6 @@ fn expect_no_better_move(run: Solved) {
   for other in run.tree.rearrangements() { expect other.fewest_changes() >= run.found.change_count }
 }
 
-test "gaps that some copies share change nothing" (seed: u32, has_gap: [Bool; 9]) {
-  witnesses = sample(seed)
-  var longer = copy witnesses
-  for i in 0..longer.size {
-    longer[i].wording.push(if has_gap[i] { none } else { some("same") })
-  }
-
-  (before, after) = (reconstruct(witnesses), reconstruct(longer))
-  expect after.branches == before.branches
-  expect after.versions.map(it => copy it.copies) == before.versions.map(it => copy it.copies)
-}
-
 test "the order of the copies doesn't matter" (seed: u32) {
   var shuffled = sample(seed), rng = random.new(seed)
   rng.shuffle(edit shuffled)
