@@ -3,10 +3,10 @@
 
 pub module
 
-part report
+part promises, report
 
 import ./core/collapse { collapse }
-import ./core/collation { Collation, collate }
+import ./core/collation { Collation, can_guide, can_line_up, collate }
 import ./core/fewest { cheapest_wordings }
 import ./core/mixing { find_mixtures }
 import ./core/packed { pack }
@@ -104,6 +104,8 @@ pub data Loose { name: Text, also_fits: List<Size> }
 
 // Finds a tree that explains the copies with few changes. The order of the copies doesn't matter.
 pub fn reconstruct(witnesses: [Witness], options: Options = Options {}) -> Stemma fails Problem {
+  claim succeeds == is_usable(witnesses, options.origin)
+
   claim if succeeds {
     result.change_count == result.branches.sum(branch => branch.changes.size)
   }
@@ -130,33 +132,6 @@ pub fn reconstruct(witnesses: [Witness], options: Options = Options {}) -> Stemm
     change_count: branches.sum(branch => branch.changes.size),
     branches,
   }
-}
-
-spec fn is_accurate(branch: Branch, versions: [Version]) -> Bool {
-  branch.from < branch.to < versions.size
-    and lists_differences(
-      branch.changes,
-      versions[branch.from].wording,
-      versions[branch.to].wording,
-    )
-}
-
-// Says that the changes are just the places at which two wordings differ, in order and once each. A
-// gap differs from nothing.
-spec fn lists_differences(changes: [Change], before: [Text?], after: [Text?]) -> Bool {
-  (every change in changes {
-    change.place < before.size
-      and change.place < after.size
-      and before[change.place] == change.from
-      and after[change.place] == change.to
-      and change.from != change.to
-  })
-    and (every i in 1..changes.size { changes[i - 1].place < changes[i].place })
-    and every place in 0..min(before.size, after.size) {
-      if before[place] is some(from) and after[place] is some(to) and from != to {
-        any change in changes { change.place == place }
-      }
-    }
 }
 
 // Returns the position in `versions` at which a copy stands, or none if there's no such copy.

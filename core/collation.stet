@@ -35,10 +35,58 @@ pub data Place {
 // they were given.
 pub data Collation { names: List<Text>, places: List<Place> }
 
+// Says that there's a copy, that no two have one name, and that all are of one length.
+pub spec fn can_line_up(witnesses: [Witness]) -> Bool {
+  witnesses.size > 0
+    and witnesses.all_distinct(witness => witness.name)
+    and every witness in witnesses { witness.wording.size == witnesses[0].wording.size }
+}
+
+// Says that a copy has this wording here, or this gap.
+pub spec fn Place.reads(self, number: Int, wording: Text?) -> Bool {
+  0 <= number < @readings.size and match @readings[number] {
+    some(reading) => reading < @wordings.size and wording == @wordings[reading]
+    none => wording is none
+  }
+}
+
+pub spec fn Place.is_numbered(self, copies: Int) -> Bool {
+  @readings.size == copies
+    and @wordings.all_distinct(text => text)
+    and (@wordings.is_empty() or any reading in @readings { reading is not none })
+}
+
+// Says that the collation has this copy under this number.
+pub spec fn Collation.has_copy(self, number: Int, witness: Witness) -> Bool {
+  0 <= number < @names.size
+    and @names[number] == witness.name
+    and @places.size == witness.wording.size
+    and every at in 0..@places.size { @places[at].reads(number, witness.wording[at]) }
+}
+
+// Says that the collation has all of these copies, once each, and nothing else.
+pub spec fn Collation.is_of(self, witnesses: [Witness]) -> Bool {
+  @names.all_distinct(name => name)
+    and (every place in @places { place.is_numbered(@names.size) })
+    and (every witness in witnesses {
+      any number in 0..@names.size { @has_copy(number, witness) }
+    })
+    and every number in 0..@names.size {
+      any witness in witnesses { @has_copy(number, witness) }
+    }
+}
+
 pub fn collate(witnesses: [Witness]) -> Collation fails Problem {
+  claim succeeds == can_line_up(witnesses)
+  claim if succeeds { result.is_of(witnesses) }
+
   first = witnesses.first() else fail :no_copies
   var seen = Set<Text>()
-  for witness in witnesses {
+  for i, witness in witnesses {
+    invariant every name in seen {
+      any j in 0..i { witnesses[j].name == name }
+    }
+
     if seen.has(witness.name) { fail :repeated_name(witness.name) }
     seen.add(witness.name)
     if witness.wording.size != first.wording.size {
@@ -55,23 +103,47 @@ pub fn collate(witnesses: [Witness]) -> Collation fails Problem {
   }
 }
 
+// Says that a copy has this name, and some wording.
+pub spec fn can_guide(witnesses: [Witness], name: Str) -> Bool {
+  any witness in witnesses {
+    witness.name == name and any wording in witness.wording { wording is not none }
+  }
+}
+
 // Finds the number of the copy that's to place the root. One with no wording would fit anywhere, so
 // the root would be a guess.
 pub fn Collation.find_guide(self, name: Str) -> Size fails Problem {
+  claim if succeeds { @names.get(result) == name }
+  claim every witnesses: [Witness] {
+    if @is_of(witnesses) { succeeds == can_guide(witnesses, name) }
+  }
+
   witness = @names.find_where(other => other == name) else fail :no_such_copy(name)
   if @places.all(place => place.readings[witness] is none) { fail :only_gaps(name) }
   witness
 }
 
 fn number_wordings(column: [Text?]) -> Place {
+  claim result.is_numbered(column.size)
+  claim every number in 0..column.size { result.reads(number, column[number]) }
+
   var counts = Map<Text, Int>()
   for reading in column {
+    invariant every text, _ in counts { column.has(text) }
+
     if reading is some(text) { counts.increment(text) }
   }
 
   wordings = counts.entry_list().sorted_by(it => (-it.value, it.key[..])).map(it => copy it.key)
+  prove wordings.all_distinct(text => text)
+  prove every text in wordings { column.has(text) }
+
   var numbers = Map<Text, Size>()
-  for number, text in wordings { numbers[text] = number }
+  for number, text in wordings {
+    invariant every key, value in numbers { value < wordings.size and wordings[value] == key }
+
+    numbers[text] = number
+  }
 
   readings =
     column.map(reading => reading.map(text => numbers.get(text) else panic("it was counted")))
