@@ -10,6 +10,47 @@ spec fn is_usable(witnesses: [Witness], origin: Origin) -> Bool {
   }
 }
 
+// Each version but the first has just one branch to it, from an earlier one. So all are connected,
+// and there's no loop.
+spec fn is_one_tree(branches: [Branch], versions: [Version]) -> Bool {
+  branches.size == versions.size - 1
+    and every i, branch in branches { branch.from <= i and branch.to == i + 1 }
+}
+
+// Says that the names on the tree are just those of the copies, once each.
+spec fn has_each_copy_once(versions: [Version], witnesses: [Witness]) -> Bool {
+  (every witness in witnesses {
+    any version in versions { version.copies.has(witness.name) }
+  })
+    and every i, version in versions {
+      version.copies.all_distinct(name => name) and every name in version.copies {
+        (any witness in witnesses { witness.name == name })
+          and every j in 0..i { not versions[j].copies.has(name) }
+      }
+    }
+}
+
+// Says that a version could have this wording, which agrees with each copy that stands there.
+spec fn could_read(version: Version, wording: [Text?], witnesses: [Witness]) -> Bool {
+  every witness in witnesses {
+    wording.size == witness.wording.size
+      and if version.copies.has(witness.name) {
+        every place, own in witness.wording { own is none or wording[place] == own }
+      }
+  }
+}
+
+// Says that a version has a gap just where every copy does.
+spec fn has_only_common_gaps(version: Version, witnesses: [Witness]) -> Bool {
+  every place, text in version.wording {
+    (text is not none) == any witness in witnesses { has_wording_at(witness, place) }
+  }
+}
+
+spec fn has_wording_at(witness: Witness, place: Int) -> Bool {
+  0 <= place < witness.wording.size and witness.wording[place] is not none
+}
+
 spec fn is_accurate(branch: Branch, versions: [Version]) -> Bool {
   branch.from < branch.to < versions.size
     and lists_differences(

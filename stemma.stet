@@ -3,11 +3,11 @@
 
 pub module
 
-part promises, report
+part promises, report, proofs/stemma
 
 import ./core/collapse { collapse }
-import ./core/collation { Collation, can_guide, can_line_up, collate }
-import ./core/fewest { cheapest_wordings }
+import ./core/collation { Collation, Place, can_guide, can_line_up, collate }
+import ./core/fewest { cheapest_wordings, is_tree }
 import ./core/mixing { find_mixtures }
 import ./core/packed { pack }
 import ./core/search { search }
@@ -105,6 +105,13 @@ pub data Loose { name: Text, also_fits: List<Size> }
 // Finds a tree that explains the copies with few changes. The order of the copies doesn't matter.
 pub fn reconstruct(witnesses: [Witness], options: Options = Options {}) -> Stemma fails Problem {
   claim succeeds == is_usable(witnesses, options.origin)
+  claim if succeeds { is_one_tree(result.branches, result.versions) }
+  claim if succeeds { has_each_copy_once(result.versions, witnesses) }
+  claim if succeeds {
+    every version in result.versions {
+      could_read(version, version.wording, witnesses) and has_only_common_gaps(version, witnesses)
+    }
+  }
 
   claim if succeeds {
     result.change_count == result.branches.sum(branch => branch.changes.size)
@@ -120,6 +127,9 @@ pub fn reconstruct(witnesses: [Witness], options: Options = Options {}) -> Stemm
   (shape, mixtures) = find_shape(collation, options)
   ties = find_ties(shape, collation)
   versions = word_versions(shape, collation, ties)
+  proof copies_are_placed(versions, shape, collation, witnesses)
+  proof copies_keep_their_words(versions, shape, collation, witnesses)
+
   branches = list_branches(shape, versions, ties)
   root: Size? = if options.origin is :unknown { none } else { 0 }
   conflicts = find_conflicts(branches, collation)
@@ -141,6 +151,14 @@ pub fn Stemma.version_of(self, name: Str) -> Size? {
 
 // Returns the collapsed tree, with its root on top. One that has no root hangs from its middle.
 fn find_shape(collation: Collation, options: Options) -> (Shape, List<Mixture>) {
+  claim every witnesses: [Witness] {
+    if can_line_up(witnesses) and collation.is_of(witnesses) {
+      succeeds == is_usable(witnesses, options.origin)
+    }
+  }
+
+  claim if succeeds { result.0.is_tree_of(collation.names.size) }
+
   guide: Size? = match options.origin {
     :unknown => none
     :original(name) | :outsider(name) => collation.find_guide(name)
@@ -166,6 +184,14 @@ fn find_shape(collation: Collation, options: Options) -> (Shape, List<Mixture>) 
 }
 
 fn word_versions(shape: Shape, collation: Collation, ties: [Ties]) -> List<Version> {
+  proved require shape.is_tree_of(collation.names.size) and ties.size == shape.parents.size
+  proved require collation.is_numbered()
+
+  claim result.size == shape.parents.size
+  claim lists_copies(result, shape, collation, collation.names.size)
+  claim every version in result { version.wording.size == collation.places.size }
+  claim every at, place in collation.places { is_worded(shape, place, column(result, at)) }
+
   var versions = ties.map(it => Version {
     copies: [],
     wording: List<Text?>.filled(collation.places.size, none),
@@ -177,16 +203,48 @@ fn word_versions(shape: Shape, collation: Collation, ties: [Ties]) -> List<Versi
     }),
   })
 
-  for witness, home in shape.homes { versions[home].copies.push(collation.names[witness]) }
+  for witness, home in shape.homes {
+    invariant lists_copies(versions, shape, collation, witness)
+    invariant is_blank_from(versions, 0, collation.places.size)
+
+    versions[home].copies.push(collation.names[witness])
+  }
+
   for at, place in collation.places {
-    if place.wordings.is_empty() { continue }
-    known = shape.known_wordings(place.readings)
-    for node, number in cheapest_wordings(shape.parents, known, place.wordings.size) {
-      versions[node].wording[at] = place.wordings[number]
+    invariant lists_copies(versions, shape, collation, collation.names.size)
+    invariant is_blank_from(versions, at, collation.places.size)
+    invariant every done in 0..at {
+      is_worded(shape, collation.places[done], column(versions, done))
     }
+
+    spec before = versions
+    word_place(edit versions, shape, place, at)
+    prove every done in 0..at { column(versions, done) == column(before, done) }
   }
 
   versions
+}
+
+// Gives every version its wording at one place.
+fn word_place(edit versions: [Version], shape: Shape, place: Place, at: Size) {
+  proved require shape.is_tree_of(place.readings.size) and versions.size == shape.parents.size
+  proved require place.is_numbered(shape.homes.size)
+  proved require every version in versions {
+    at < version.wording.size and version.wording[at] is none
+  }
+
+  claim differ_only_at(versions, old versions, at)
+  claim is_worded(shape, place, column(versions, at))
+
+  if place.wordings.is_empty() { return }
+  known = shape.known_wordings(place.readings)
+  chosen = cheapest_wordings(shape.parents, known, place.wordings.size)
+  for node, number in chosen {
+    invariant differ_only_at(versions, old versions, at)
+    invariant every done in 0..node { versions[done].wording[at] == place.wordings[chosen[done]] }
+
+    versions[node].wording[at] = place.wordings[number]
+  }
 }
 
 fn list_branches(shape: Shape, versions: [Version], ties: [Ties]) -> List<Branch> {
@@ -194,6 +252,7 @@ fn list_branches(shape: Shape, versions: [Version], ties: [Ties]) -> List<Branch
   require every node in 1..versions.size { shape.parents[node] < node }
 
   claim every branch in result { is_accurate(branch, versions) }
+  claim if versions.size > 0 { is_one_tree(result, versions) }
 
   var branches = List<Branch>()
   for to in 1..versions.size {

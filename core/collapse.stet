@@ -9,6 +9,8 @@ import ./shape { Shape }
 // Where either of two copies' branches could go, the one that's nearer the start of `shape` does,
 // but an outsider's goes last, since it's known not to be an ancestor.
 pub fn collapse(shape: Shape, places: [Place], outsider: Size? = none) -> Shape {
+  claim result.is_tree_of(shape.homes.size)
+
   // A change can often sit either on a copy's own branch or on the one before it. The inner
   // branches go first, so that the change stays with the copy that shows it. Otherwise a neighbor
   // with a gap there would seem to share it.
@@ -26,6 +28,8 @@ pub fn collapse(shape: Shape, places: [Place], outsider: Size? = none) -> Shape 
 // Tries the branch above each node in turn. Collapsing a branch only takes choices away, so one
 // that had to be kept can't become needless later.
 fn collapse_where(shape: Shape, places: [Place], may_go: fn(Size, Size) -> Bool) -> Shape {
+  claim result.is_tree_of(shape.homes.size)
+
   var costs = Costs(shape, places)
   var parents: List<Size> = [0], new_numbers: List<Size> = [0], old_numbers: List<Size> = [0]
   var focus: Size = 0  // This is a new number.

@@ -53,7 +53,14 @@ pub spec fn Place.reads(self, number: Int, wording: Text?) -> Bool {
 pub spec fn Place.is_numbered(self, copies: Int) -> Bool {
   @readings.size == copies
     and @wordings.all_distinct(text => text)
+    and (every reading in @readings {
+      if reading is some(number) { number < @wordings.size }
+    })
     and (@wordings.is_empty() or any reading in @readings { reading is not none })
+}
+
+pub spec fn Collation.is_numbered(self) -> Bool {
+  @names.all_distinct(name => name) and every place in @places { place.is_numbered(@names.size) }
 }
 
 // Says that the collation has this copy under this number.
@@ -66,8 +73,7 @@ pub spec fn Collation.has_copy(self, number: Int, witness: Witness) -> Bool {
 
 // Says that the collation has all of these copies, once each, and nothing else.
 pub spec fn Collation.is_of(self, witnesses: [Witness]) -> Bool {
-  @names.all_distinct(name => name)
-    and (every place in @places { place.is_numbered(@names.size) })
+  @is_numbered()
     and (every witness in witnesses {
       any number in 0..@names.size { @has_copy(number, witness) }
     })

@@ -31,6 +31,8 @@ pub data Packing {
 }
 
 pub fn pack(collation: Collation) -> Packing {
+  claim result.rows.size == collation.names.size
+
   shared = collation.places.map(place => count_shared(place))
 
   // A block is as wide as its widest place, so places of like width go together.

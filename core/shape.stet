@@ -1,4 +1,5 @@
 // A tree whose nodes may have any number of branches, and may hold any number of copies.
+import ./fewest { is_tree }
 
 // Node 0 is on top, and is its own parent. The nodes are in depth-first order, so each is followed
 // by all that are below it.
@@ -8,11 +9,31 @@ pub data Shape {
   homes: List<Size>,
 }
 
+pub spec fn Shape.is_tree_of(self, copies: Int) -> Bool {
+  @parents.size > 0
+    and is_tree(@parents)
+    and @homes.size == copies
+    and every home in @homes { home < @parents.size }
+}
+
 // Hangs a tree from the node `top`, and numbers its nodes afresh.
 pub fn hang(neighbors: [List<Size>], homes: [Size], top: Size) -> Shape {
+  claim result.is_tree_of(homes.size)
+
   var parents = List<Size>(), numbers = List<Size?>.filled(neighbors.size, none)
   var waiting: List<(Size, Size)> = [(top, 0)]
   while waiting.pop() is some((node, parent)) {
+    invariant is_tree(parents)
+    invariant if parents.is_empty() {
+      waiting == [(top, 0)]
+    } else {
+      every next in waiting { next.1 < parents.size }
+    }
+
+    invariant every given in numbers {
+      if given is some(new) { new < parents.size }
+    }
+
     number = parents.size
     numbers[node] = number
     parents.push(parent)
@@ -36,6 +57,12 @@ pub fn Shape.neighbors(self) -> List<List<Size>> {
 
 // Turns each copy's reading at a place into the wording that's known for each node.
 pub fn Shape.known_wordings(self, readings: [Size?]) -> List<Size?> {
+  proved require @is_tree_of(readings.size)
+
+  claim result.size == @parents.size
+  claim every i, reading in readings { reading is none or result[@homes[i]] == reading }
+  claim every wording in result { wording is none or readings.has(wording) }
+
   var known = List<Size?>.filled(@parents.size, none)
   for witness, reading in readings {
     wording = reading else continue

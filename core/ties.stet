@@ -17,6 +17,8 @@ pub data Ties {
 type Footing { node: Size, own_changes: Set<Size> }
 
 pub fn find_ties(shape: Shape, collation: Collation) -> List<Ties> {
+  claim result.size == shape.parents.size
+
   var costs = Costs(shape, collation.places)
   var found = List.filled(shape.parents.size, Ties { open: [], forced: [], fitting: [] })
   visit_nodes(shape, edit costs, (focused, node) => {
