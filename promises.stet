@@ -43,12 +43,32 @@ spec fn could_read(version: Version, wording: [Text?], witnesses: [Witness]) -> 
 // Says that a version has a gap just where every copy does.
 spec fn has_only_common_gaps(version: Version, witnesses: [Witness]) -> Bool {
   every place, text in version.wording {
-    (text is not none) == any witness in witnesses { has_wording_at(witness, place) }
+    (text is not none) == any witness in witnesses { text_at(witness.wording, place) is not none }
   }
 }
 
-spec fn has_wording_at(witness: Witness, place: Int) -> Bool {
-  0 <= place < witness.wording.size and witness.wording[place] is not none
+// Says that the versions could have these wordings, one each. A lost ancestor or a gap may be given
+// any text at all.
+spec fn could_all_read(versions: [Version], wordings: [List<Text?>], witnesses: [Witness]) -> Bool {
+  wordings.size == versions.size
+    and every i, version in versions { could_read(version, wordings[i], witnesses) }
+}
+
+// Counts the changes that the tree would need if its versions had these wordings.
+spec fn changes_needed(branches: [Branch], wordings: [List<Text?>], places: Int) -> Int {
+  branches.sum(branch => range_list(0, places).count(at => differs(branch, wordings, at)))
+}
+
+spec fn differs(branch: Branch, wordings: [List<Text?>], place: Int) -> Bool {
+  text_of(wordings, branch.from, place) != text_of(wordings, branch.to, place)
+}
+
+spec fn text_of(wordings: [List<Text?>], version: Int, place: Int) -> Text? {
+  if 0 <= version < wordings.size { text_at(wordings[version], place) } else { none }
+}
+
+spec fn text_at(wording: [Text?], at: Int) -> Text? {
+  if 0 <= at < wording.size { wording[at] } else { none }
 }
 
 spec fn is_accurate(branch: Branch, versions: [Version]) -> Bool {

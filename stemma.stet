@@ -7,7 +7,7 @@ part promises, report, proofs/stemma
 
 import ./core/collapse { collapse }
 import ./core/collation { Collation, Place, can_guide, can_line_up, collate }
-import ./core/fewest { cheapest_wordings, is_tree }
+import ./core/fewest { cheapest_wordings, is_allowed, is_tree }
 import ./core/mixing { find_mixtures }
 import ./core/packed { pack }
 import ./core/search { search }
@@ -113,6 +113,23 @@ pub fn reconstruct(witnesses: [Witness], options: Options = Options {}) -> Stemm
     }
   }
 
+  // The count is what the returned wordings need, and no others on this tree need fewer.
+  claim if succeeds {
+    result.change_count == changes_needed(
+      result.branches,
+      result.versions.map(it => it.wording),
+      witnesses[0].wording.size,
+    )
+  }
+
+  claim if succeeds {
+    every other: [List<Text?>] {
+      if could_all_read(result.versions, other, witnesses) {
+        result.change_count <= changes_needed(result.branches, other, witnesses[0].wording.size)
+      }
+    }
+  }
+
   claim if succeeds {
     result.change_count == result.branches.sum(branch => branch.changes.size)
   }
@@ -131,6 +148,16 @@ pub fn reconstruct(witnesses: [Witness], options: Options = Options {}) -> Stemm
   proof copies_keep_their_words(versions, shape, collation, witnesses)
 
   branches = list_branches(shape, versions, ties)
+  proof changes_add_up(branches, versions, witnesses, collation.places.size)
+  prove every other: [List<Text?>] {
+    if could_all_read(versions, other, witnesses) {
+      changes_needed(branches, versions.map(it => it.wording), collation.places.size)
+        <= changes_needed(branches, other, collation.places.size)
+    }
+  } by {
+    no_wordings_are_cheaper(branches, versions, other, shape, collation, witnesses)
+  }
+
   root: Size? = if options.origin is :unknown { none } else { 0 }
   conflicts = find_conflicts(branches, collation)
   Stemma {
@@ -245,6 +272,14 @@ fn word_place(edit versions: [Version], shape: Shape, place: Place, at: Size) {
 
     versions[node].wording[at] = place.wordings[number]
   }
+
+  prove every other: [Text?] {
+    if keeps_readings(shape, place, other) {
+      text_changes(shape.parents, column(versions, at)) <= text_changes(shape.parents, other)
+    }
+  } by {
+    no_texts_are_cheaper(shape, place, known, chosen, column(versions, at), other)
+  }
 }
 
 fn list_branches(shape: Shape, versions: [Version], ties: [Ties]) -> List<Branch> {
@@ -252,7 +287,7 @@ fn list_branches(shape: Shape, versions: [Version], ties: [Ties]) -> List<Branch
   require every node in 1..versions.size { shape.parents[node] < node }
 
   claim every branch in result { is_accurate(branch, versions) }
-  claim if versions.size > 0 { is_one_tree(result, versions) }
+  claim if versions.size > 0 { follows(result, shape.parents) }
 
   var branches = List<Branch>()
   for to in 1..versions.size {

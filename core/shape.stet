@@ -55,13 +55,19 @@ pub fn Shape.neighbors(self) -> List<List<Size>> {
   neighbors
 }
 
+// Says that a node's wording is only known if a copy there has it.
+pub spec fn Shape.knows_only(self, known: [Size?], readings: [Size?]) -> Bool {
+  known.size == @parents.size and readings.size == @homes.size and every node, wording in known {
+    wording is none or any i, home in @homes { home == node and readings[i] == wording }
+  }
+}
+
 // Turns each copy's reading at a place into the wording that's known for each node.
 pub fn Shape.known_wordings(self, readings: [Size?]) -> List<Size?> {
   proved require @is_tree_of(readings.size)
 
-  claim result.size == @parents.size
   claim every i, reading in readings { reading is none or result[@homes[i]] == reading }
-  claim every wording in result { wording is none or readings.has(wording) }
+  claim @knows_only(result, readings)
 
   var known = List<Size?>.filled(@parents.size, none)
   for witness, reading in readings {

@@ -35,10 +35,6 @@ spec fn differ_only_at(after: [Version], before: [Version], at: Int) -> Bool {
   }
 }
 
-spec fn text_at(wording: [Text?], at: Int) -> Text? {
-  if 0 <= at < wording.size { wording[at] } else { none }
-}
-
 // Each version's wording at one place.
 spec fn column(versions: [Version], at: Int) -> [Text?] {
   opaque
@@ -65,7 +61,85 @@ spec fn is_worded(shape: Shape, place: Place, texts: [Text?]) -> Bool {
   opaque
 
   keeps_readings(shape, place, texts)
-    and every text in texts { (text is none) == place.wordings.is_empty() }
+    and (every text in texts { (text is none) == place.wordings.is_empty() })
+    and every other: [Text?] {
+      if keeps_readings(shape, place, other) {
+        text_changes(shape.parents, texts) <= text_changes(shape.parents, other)
+      }
+    }
+}
+
+spec fn is_changed(parents: [Size], texts: [Text?], node: Int) -> Bool {
+  0 <= node < parents.size and text_at(texts, parents[node]) != text_at(texts, node)
+}
+
+spec fn text_changes(parents: [Size], texts: [Text?]) -> Int {
+  range_list(1, parents.size).count(node => is_changed(parents, texts, node))
+}
+
+// A text that no copy has becomes the commonest wording, which can only save changes.
+spec fn number_of(place: Place, text: Text?) -> Size {
+  place.wordings.find_where(wording => text == wording) else 0
+}
+
+proof fn no_texts_are_cheaper(
+  shape: Shape,
+  place: Place,
+  known: [Size?],
+  chosen: [Size],
+  texts: [Text?],
+  other: [Text?],
+) {
+  require shape.is_tree_of(place.readings.size),
+    place.is_numbered(shape.homes.size),
+    place.wordings.size > 0
+  require shape.knows_only(known, place.readings), keeps_readings(shape, place, other)
+  require is_allowed(chosen, known, place.wordings.size), texts.size == chosen.size
+  require every node, number in chosen { texts[node] == place.wordings[number] }
+  require every numbers: [Size] {
+    if is_allowed(numbers, known, place.wordings.size) {
+      fewest.changes(shape.parents, chosen, chosen.size)
+        <= fewest.changes(shape.parents, numbers, chosen.size)
+    }
+  }
+
+  claim text_changes(shape.parents, texts) <= text_changes(shape.parents, other)
+
+  numbers = other.map(text => number_of(place, text))
+  prove every i, text in place.wordings { number_of(place, text) == i }
+  prove every i, reading in place.readings { reading is none or reading == numbers[shape.homes[i]] }
+  prove is_allowed(numbers, known, place.wordings.size)
+  merging_adds_no_change(shape.parents, chosen, texts, chosen.size)
+  merging_adds_no_change(shape.parents, numbers, other, chosen.size)
+}
+
+// Merging wordings, in either direction, never adds a change.
+proof fn merging_adds_no_change(parents: [Size], numbers: [Size], texts: [Text?], end: Int) {
+  require is_tree(parents),
+    numbers.size == parents.size,
+    texts.size == parents.size,
+    end <= parents.size
+
+  claim if every node in 1..end {
+    if is_changed(parents, texts, node) { numbers[node] != numbers[parents[node]] }
+  } {
+    range_list(1, end).count(node => is_changed(parents, texts, node))
+      <= fewest.changes(parents, numbers, end)
+  }
+
+  claim if every node in 1..end {
+    if numbers[node] != numbers[parents[node]] { is_changed(parents, texts, node) }
+  } {
+    fewest.changes(parents, numbers, end)
+      <= range_list(1, end).count(node => is_changed(parents, texts, node))
+  }
+
+  if end > 1 { merging_adds_no_change(parents, numbers, texts, end - 1) }
+}
+
+spec fn follows(branches: [Branch], parents: [Size]) -> Bool {
+  branches.size == parents.size - 1
+    and every i, branch in branches { branch.from == parents[i + 1] and branch.to == i + 1 }
 }
 
 proof fn copies_are_placed(
@@ -91,4 +165,125 @@ proof fn copies_keep_their_words(
 
   claim every version in versions { could_read(version, version.wording, witnesses) }
   claim every version in versions { has_only_common_gaps(version, witnesses) }
+}
+
+// The first `listed` changes are all those before the place `end`.
+proof fn differences_are_counted(branch: Branch, wordings: [List<Text?>], listed: Int, end: Int) {
+  require 0 <= listed <= branch.changes.size, end >= 0
+  require every j in 0..listed {
+    every i in 0..j { branch.changes[i].place < branch.changes[j].place }
+  }
+
+  require every i in 0..listed {
+    branch.changes[i].place < end and differs(branch, wordings, branch.changes[i].place)
+  }
+
+  require every at in 0..end {
+    if differs(branch, wordings, at) {
+      any i in 0..listed { branch.changes[i].place == at }
+    }
+  }
+
+  decreases end
+
+  claim listed == range_list(0, end).count(at => differs(branch, wordings, at))
+
+  if end > 0 {
+    differences_are_counted(
+      branch,
+      wordings,
+      listed - Int(differs(branch, wordings, end - 1)),
+      end - 1,
+    )
+  } else if listed > 0 {
+    prove branch.changes[0].place < end
+  }
+}
+
+proof fn changes_add_up(
+  branches: [Branch],
+  versions: [Version],
+  witnesses: [Witness],
+  places: Int,
+) {
+  require every branch in branches { is_accurate(branch, versions) }
+  require every version in versions {
+    version.wording.size == places and has_only_common_gaps(version, witnesses)
+  }
+
+  claim branches.sum(branch => branch.changes.size)
+    == changes_needed(branches, versions.map(it => it.wording), places)
+
+  wordings = versions.map(it => it.wording)
+  prove every branch in branches {
+    branch.changes.size == range_list(0, places).count(at => differs(branch, wordings, at))
+  } by {
+    differences_are_counted(branch, wordings, branch.changes.size, places)
+  }
+}
+
+proof fn count_by_node(
+  branches: [Branch],
+  parents: [Size],
+  wordings: [List<Text?>],
+  texts: [Text?],
+  at: Int,
+  end: Int,
+) {
+  require follows(branches, parents), 0 <= end <= branches.size
+  require texts.size == wordings.size,
+    every node in 0..texts.size { texts[node] == text_at(wordings[node], at) }
+
+  claim branches[..end].count(branch => differs(branch, wordings, at))
+    == range_list(1, end + 1).count(node => is_changed(parents, texts, node))
+
+  if end > 0 {
+    count_by_node(branches, parents, wordings, texts, at, end - 1)
+  }
+}
+
+proof fn count_by_place(branches: [Branch], wordings: [List<Text?>], places: Int) {
+  claim changes_needed(branches, wordings, places)
+    == range_list(0, places).sum(at => branches.count(branch => differs(branch, wordings, at)))
+
+  sum_by_rows_or_columns(
+    branches,
+    range_list(0, places),
+    (branch, at) => Int(differs(branch, wordings, at)),
+    branch => range_list(0, places).count(at => differs(branch, wordings, at)),
+    at => branches.count(branch => differs(branch, wordings, at)),
+  )
+}
+
+// Each place is as cheap as it can be, so their total is too.
+proof fn no_wordings_are_cheaper(
+  branches: [Branch],
+  versions: [Version],
+  other: [List<Text?>],
+  shape: Shape,
+  collation: Collation,
+  witnesses: [Witness],
+) {
+  require collation.is_of(witnesses), lists_copies(versions, shape, collation, collation.names.size)
+  require shape.is_tree_of(collation.names.size), follows(branches, shape.parents)
+  require every at, place in collation.places { is_worded(shape, place, column(versions, at)) }
+  require versions.size == shape.parents.size, could_all_read(versions, other, witnesses)
+
+  claim changes_needed(branches, versions.map(it => it.wording), collation.places.size)
+    <= changes_needed(branches, other, collation.places.size)
+
+  own = versions.map(it => it.wording)
+  prove every at in 0..collation.places.size {
+    branches.count(branch => differs(branch, own, at))
+      <= branches.count(branch => differs(branch, other, at))
+  } by {
+    texts = other.map(wording => text_at(wording, at))
+    prove keeps_readings(shape, collation.places[at], texts)
+    prove text_changes(shape.parents, column(versions, at)) <= text_changes(shape.parents, texts)
+    count_by_node(branches, shape.parents, own, column(versions, at), at, branches.size)
+    count_by_node(branches, shape.parents, other, texts, at, branches.size)
+  }
+
+  count_by_place(branches, own, collation.places.size)
+  count_by_place(branches, other, collation.places.size)
 }
