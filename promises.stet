@@ -71,6 +71,29 @@ spec fn text_at(wording: [Text?], at: Int) -> Text? {
   if 0 <= at < wording.size { wording[at] } else { none }
 }
 
+spec fn is_rooted_by(found: Stemma, origin: Origin) -> Bool {
+  match origin {
+    :unknown => found.root is none
+    :original(name) =>
+      found.root == 0 and found.versions.size > 0 and found.versions[0].copies.has(name)
+    :outsider(name) => found.root == 0 and any home, version in found.versions {
+      version.copies.has(name)
+        and meets_others_at_root(found.branches, home, version.copies.size == 1)
+    }
+  }
+}
+
+// An outsider that's alone at a tip is one branch from the root. Any other stands at the root.
+spec fn meets_others_at_root(branches: [Branch], home: Int, is_alone: Bool) -> Bool {
+  if home == 0 {
+    return not is_alone or branches.count(branch => branch.from == 0) != 1
+  }
+
+  is_alone and every branch in branches {
+    branch.from != home and (branch.to != home or branch.from == 0)
+  }
+}
+
 spec fn is_accurate(branch: Branch, versions: [Version]) -> Bool {
   branch.from < branch.to < versions.size
     and lists_differences(

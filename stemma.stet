@@ -139,6 +139,7 @@ pub fn reconstruct(witnesses: [Witness], options: Options = Options {}) -> Stemm
   }
 
   claim if succeeds { (result.root is none) == (options.origin is :unknown) }
+  claim if succeeds { is_rooted_by(result, options.origin) }
 
   collation = collate(witnesses)
   (shape, mixtures) = find_shape(collation, options)
@@ -157,6 +158,8 @@ pub fn reconstruct(witnesses: [Witness], options: Options = Options {}) -> Stemm
   } by {
     no_wordings_are_cheaper(branches, versions, other, shape, collation, witnesses)
   }
+
+  proof outsider_is_placed(branches, versions, shape, collation, options.origin)
 
   root: Size? = if options.origin is :unknown { none } else { 0 }
   conflicts = find_conflicts(branches, collation)
@@ -185,6 +188,7 @@ fn find_shape(collation: Collation, options: Options) -> (Shape, List<Mixture>) 
   }
 
   claim if succeeds { result.0.is_tree_of(collation.names.size) }
+  claim if succeeds { hangs_from(result.0, collation, options.origin) }
 
   guide: Size? = match options.origin {
     :unknown => none
@@ -199,7 +203,7 @@ fn find_shape(collation: Collation, options: Options) -> (Shape, List<Mixture>) 
       collapse(full.hung_from(full.homes[original]), collation.places)
     (:outsider(_), some(outsider)) => {
       collapsed = collapse(full, collation.places, outsider)
-      collapsed.hung_from(collapsed.joining_point(outsider))
+      collapsed.hung_beside(outsider)
     }
     else => {
       collapsed = collapse(full, collation.places)

@@ -10,6 +10,7 @@ import ./shape { Shape }
 // but an outsider's goes last, since it's known not to be an ancestor.
 pub fn collapse(shape: Shape, places: [Place], outsider: Size? = none) -> Shape {
   claim result.is_tree_of(shape.homes.size)
+  claim every i, home in shape.homes { home != 0 or result.homes.get(i) == 0 }
 
   // A change can often sit either on a copy's own branch or on the one before it. The inner
   // branches go first, so that the change stays with the copy that shows it. Otherwise a neighbor
@@ -29,6 +30,7 @@ pub fn collapse(shape: Shape, places: [Place], outsider: Size? = none) -> Shape 
 // that had to be kept can't become needless later.
 fn collapse_where(shape: Shape, places: [Place], may_go: fn(Size, Size) -> Bool) -> Shape {
   claim result.is_tree_of(shape.homes.size)
+  claim every i, home in shape.homes { home != 0 or result.homes.get(i) == 0 }
 
   var costs = Costs(shape, places)
   var parents: List<Size> = [0], new_numbers: List<Size> = [0], old_numbers: List<Size> = [0]

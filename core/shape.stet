@@ -1,4 +1,7 @@
 // A tree whose nodes may have any number of branches, and may hold any number of copies.
+
+part proofs/shape
+
 import ./fewest { is_tree }
 
 // Node 0 is on top, and is its own parent. The nodes are in depth-first order, so each is followed
@@ -16,28 +19,50 @@ pub spec fn Shape.is_tree_of(self, copies: Int) -> Bool {
     and every home in @homes { home < @parents.size }
 }
 
+// Says that no other copy stands with this one.
+pub spec fn Shape.is_alone(self, witness: Int) -> Bool {
+  0 <= witness < @homes.size
+    and every other, home in @homes { other == witness or home != @homes[witness] }
+}
+
+// Says that the top is where a copy meets the others.
+pub spec fn Shape.joins_at_top(self, witness: Int) -> Bool {
+  if not (0 <= witness < @homes.size and @homes[witness] < @parents.size) { return false }
+  home = @homes[witness]
+  if home == 0 {
+    return not @is_alone(witness) or @parents[1..].count(parent => parent == 0) != 1
+  }
+
+  @is_alone(witness)
+    and @parents[home] == 0
+    and every node in 1..@parents.size { @parents[node] != home }
+}
+
 // Hangs a tree from the node `top`, and numbers its nodes afresh.
 pub fn hang(neighbors: [List<Size>], homes: [Size], top: Size) -> Shape {
   claim result.is_tree_of(homes.size)
+  claim is_hung(result, neighbors, homes, top)
 
   var parents = List<Size>(), numbers = List<Size?>.filled(neighbors.size, none)
   var waiting: List<(Size, Size)> = [(top, 0)]
+  spec var visited: List<Size> = []
   while waiting.pop() is some((node, parent)) {
-    invariant is_tree(parents)
-    invariant if parents.is_empty() {
-      waiting == [(top, 0)]
-    } else {
-      every next in waiting { next.1 < parents.size }
-    }
-
-    invariant every given in numbers {
-      if given is some(new) { new < parents.size }
-    }
+    invariant is_walk(neighbors, top, visited, parents, waiting)
+    invariant is_numbering(numbers, visited, top)
 
     number = parents.size
     numbers[node] = number
     parents.push(parent)
-    for neighbor in reverse neighbors[node] {
+    spec visited = visited + [node]
+    spec from_top = waiting.count(it => it.1 == 0)
+    for i, neighbor in reverse neighbors[node] {
+      invariant are_next(neighbors, visited, waiting, top)
+      invariant if number > 0 {
+        waiting.count(it => it.1 == 0) == from_top
+      } else {
+        neighbors[node].has(top) or waiting.count(it => it.1 == 0) == neighbors[node].size - i
+      }
+
       if numbers[neighbor] is none { waiting.push((neighbor, number)) }
     }
   }
@@ -46,6 +71,11 @@ pub fn hang(neighbors: [List<Size>], homes: [Size], top: Size) -> Shape {
 }
 
 pub fn Shape.neighbors(self) -> List<List<Size>> {
+  claim are_mutual(result)
+  claim if is_tree(@parents) {
+    every node, others in result { not others.has(node) }
+  }
+
   var neighbors = List.filled(@parents.size, List<Size>())
   for node in 1..@parents.size {
     neighbors[node].push(@parents[node])
@@ -93,6 +123,15 @@ pub fn Shape.middle(self) -> Size {
 }
 
 pub fn Shape.hung_from(self, top: Size) -> Shape { hang(@neighbors(), @homes, top) }
+
+// Hangs the tree from the node at which a copy meets the others.
+pub fn Shape.hung_beside(self, witness: Size) -> Shape {
+  proved require is_tree(@parents)
+
+  claim result.is_tree_of(@homes.size) and result.joins_at_top(witness)
+
+  @hung_from(@joining_point(witness))
+}
 
 // The node at which a copy meets the others. That's its own, unless it's alone at a tip.
 pub fn Shape.joining_point(self, witness: Size) -> Size {

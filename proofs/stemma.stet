@@ -287,3 +287,43 @@ proof fn no_wordings_are_cheaper(
   count_by_place(branches, own, collation.places.size)
   count_by_place(branches, other, collation.places.size)
 }
+
+spec fn hangs_from(shape: Shape, collation: Collation, origin: Origin) -> Bool {
+  match origin {
+    :unknown => true
+    :original(name) => any i, home in shape.homes { collation.names.get(i) == name and home == 0 }
+    :outsider(name) => any i, other in collation.names { other == name and shape.joins_at_top(i) }
+  }
+}
+
+proof fn outsider_is_placed(
+  branches: [Branch],
+  versions: [Version],
+  shape: Shape,
+  collation: Collation,
+  origin: Origin,
+) {
+  require collation.is_numbered(), lists_copies(versions, shape, collation, collation.names.size)
+  require shape.is_tree_of(collation.names.size),
+    follows(branches, shape.parents),
+    hangs_from(shape, collation, origin)
+
+  claim if origin is :outsider(name) {
+    any home, version in versions {
+      version.copies.has(name) and meets_others_at_root(branches, home, version.copies.size == 1)
+    }
+  }
+
+  prove branches.map(branch => branch.from) == shape.parents[1..]
+  prove branches.count(branch => branch.from == 0)
+    == shape.parents[1..].count(parent => parent == 0)
+  prove every i, home in shape.homes { shape.is_alone(i) == (versions[home].copies.size == 1) } by {
+    names = versions[home].copies
+    prove names.has(collation.names[i])
+    prove if shape.is_alone(i) {
+      every name in names { name == collation.names[i] }
+    }
+
+    prove names.size == 1 or names[0] != names[1]
+  }
+}
