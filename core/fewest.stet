@@ -27,6 +27,23 @@ spec fn inherited_by(parents: [Size], wordings: [Size], node: Int) -> Size? {
   if 0 < node < parents.size { wordings.get(parents[node]) } else { none }
 }
 
+pub spec fn is_cheapest(parents: [Size], known: [Size?], choices: Int, wordings: [Size]) -> Bool {
+  is_allowed(wordings, known, choices) and every other: [Size] {
+    if is_allowed(other, known, choices) {
+      changes(parents, wordings, parents.size) <= changes(parents, other, parents.size)
+    }
+  }
+}
+
+// Says that a node differs from its parent in every choice that needs the fewest changes.
+pub spec fn must_change(parents: [Size], known: [Size?], choices: Int, node: Int) -> Bool {
+  every wordings: [Size] {
+    if is_cheapest(parents, known, choices, wordings) {
+      0 < node < parents.size and wordings.get(node) != wordings.get(parents[node])
+    }
+  }
+}
+
 // Returns a wording for each node, out of `0..choices`, that keeps those that are known.
 //
 // In a tie, a node follows its parent, or else takes the lowest number. So a change comes as late
@@ -59,6 +76,75 @@ pub fn cheapest_wordings(parents: [Size], known: [Size?], choices: Size) -> List
   }
 
   chosen
+}
+
+// Says, for each node, whether its branch can't do without a change here.
+pub fn find_forced(parents: [Size], known: [Size?], choices: Size) -> List<Bool> {
+  require known.size == parents.size, choices > 0
+  require every node in 1..parents.size { parents[node] < node }
+  require every wording in known { (wording else 0) < choices }
+
+  claim result.size == parents.size
+  claim every node, is_forced in result {
+    if is_forced { must_change(parents, known, choices, node) }
+  }
+
+  objections = count_objections(parents, known, choices)
+  proof cheapest_choices_are_good(parents, known, choices, objections, [])
+
+  var possible = List<List<Bool>>(), forced = List<Bool>()
+  for node in 0..parents.size {
+    invariant possible.size == node and forced.size == node
+    invariant every done, row in possible {
+      row.size == choices and covers(parents, known, choices, done, row)
+    }
+
+    invariant every done, is_forced in forced {
+      if is_forced { must_change(parents, known, choices, done) }
+    }
+
+    (own, may_follow) = if node == 0 {
+      (favorites(objections[0], known[0]), true)
+    } else {
+      possible_below(possible[parents[node]], objections[node], known[node])
+    }
+
+    possible.push(own)
+    forced.push(not may_follow)
+  }
+
+  forced
+}
+
+// Given the wordings that a node's parent may have, returns those that it may have, and whether the
+// two may have the same.
+fn possible_below(above: [Bool], objections: [Int], known: Size?) -> (List<Bool>, Bool) {
+  proved require above.size == objections.size
+
+  claim result.0.size == above.size
+  claim every inherited in 0..above.size {
+    every wording in 0..above.size {
+      if above[inherited] and is_good_choice(objections, known, inherited, wording) {
+        result.0[wording] and (result.1 or wording != inherited)
+      }
+    }
+  }
+
+  favored = favorites(objections, known)
+  least = objections[least_opposed(objections)]
+  kept = List.filled_by(above.size, wording => {
+    above[wording] and (favored[wording] or known is none and objections[wording] - 1 <= least)
+  })
+
+  var may_change = false
+  for wording, is_possible in above {
+    if is_possible and not favored[wording] { may_change = true }
+  }
+
+  (
+    List.filled_by(above.size, wording => kept[wording] or may_change and favored[wording]),
+    kept.has(true),
+  )
 }
 
 // Counts, for each node and wording, the children that don't favor that wording. Each would cost

@@ -177,6 +177,10 @@ proof fn good_choices_have_least_shares(
   require are_good_choices(parents, known, table, chosen), 0 <= end <= parents.size
 
   claim shares(parents, known, table, chosen, end) <= shares(parents, known, table, other, end)
+  claim shares(parents, known, table, chosen, end) < shares(parents, known, table, other, end)
+    or every i in 0..end {
+      is_good_choice(table[i], known[i], inherited_by(parents, other, i), other[i])
+    }
 
   if end > 0 {
     node = end - 1
@@ -199,9 +203,82 @@ proof fn good_choices_are_cheapest(
     changes(parents, chosen, parents.size) <= changes(parents, other, parents.size)
   }
 
+  claim if is_cheapest(parents, known, choices, other) {
+    are_good_choices(parents, known, table, other)
+  }
+
   if parents.size > 0 and is_allowed(other, known, choices) {
     good_choices_have_least_shares(parents, known, choices, table, chosen, other, parents.size)
     objections_balance(parents, known, table, chosen, 1)
     objections_balance(parents, known, table, other, 1)
+  }
+}
+
+// The converse: a choice that isn't good has a larger share, so it can't be among the cheapest.
+
+spec fn a_good_choice(objections: [Int], known: Size?, inherited: Size?) -> Size {
+  claim if (known else 0) < objections.size <= 1 << 56 {
+    is_good_choice(objections, known, inherited, result)
+  }
+
+  if known is some(own) { return own }
+  if inherited is some(above) and favors(objections, known, above) { return above }
+  Size.of(first_least(objections, objections.size)) else 0
+}
+
+spec fn first_least(counts: [Int], end: Int) -> Int {
+  claim if 0 < end <= counts.size {
+    0 <= result < end and every i in 0..end { counts[result] <= counts[i] }
+  }
+
+  if not 1 < end <= counts.size { return 0 }
+  best = first_least(counts, end - 1)
+  if counts[end - 1] < counts[best] { end - 1 } else { best }
+}
+
+// `chosen` has good choices for the first nodes. This completes it, to compare the others with.
+proof fn cheapest_choices_are_good(
+  parents: [Size],
+  known: [Size?],
+  choices: Size,
+  table: [List<Int>],
+  chosen: [Size],
+) {
+  require known.size == parents.size, is_tree(parents), is_tally(parents, known, choices, table, 1)
+  require every wording in known { (wording else 0) < choices }
+  require chosen.size <= parents.size
+  require every i, wording in chosen {
+    is_good_choice(table[i], known[i], inherited_by(parents, chosen, i), wording)
+  }
+
+  decreases parents.size - chosen.size
+
+  claim every other: [Size] {
+    if is_cheapest(parents, known, choices, other) {
+      are_good_choices(parents, known, table, other)
+    }
+  }
+
+  node = chosen.size
+  if node < parents.size {
+    next = a_good_choice(table[node], known[node], inherited_by(parents, chosen, node))
+    cheapest_choices_are_good(parents, known, choices, table, chosen + [next])
+  } else {
+    prove every other: [Size] {
+      if is_cheapest(parents, known, choices, other) {
+        are_good_choices(parents, known, table, other)
+      }
+    } by {
+      good_choices_are_cheapest(parents, known, choices, table, chosen, other)
+    }
+  }
+}
+
+// Says that every cheapest choice gives a node one of the wordings that are marked possible.
+spec fn covers(parents: [Size], known: [Size?], choices: Int, node: Int, possible: [Bool]) -> Bool {
+  every wordings: [Size] {
+    if is_cheapest(parents, known, choices, wordings) {
+      0 <= node < wordings.size and wordings[node] < possible.size and possible[wordings[node]]
+    }
   }
 }
