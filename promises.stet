@@ -47,6 +47,28 @@ spec fn has_only_common_gaps(version: Version, witnesses: [Witness]) -> Bool {
   }
 }
 
+// Says that the count is what the returned wordings need, and that no others on this tree need
+// fewer.
+spec fn has_fewest_changes(found: Stemma, witnesses: [Witness], places: Int) -> Bool {
+  found.change_count == changes_needed(found.branches, found.versions.map(it => it.wording), places)
+    and every other: [List<Text?>] {
+      if could_all_read(found.versions, other, witnesses) {
+        found.change_count <= changes_needed(found.branches, other, places)
+      }
+    }
+}
+
+// Says that each branch has a change, and that any wordings which make its ends alike need more.
+spec fn needs_every_branch(found: Stemma, witnesses: [Witness], places: Int) -> Bool {
+  (every branch in found.branches { not branch.changes.is_empty() })
+    and every other: [List<Text?>] {
+      if could_all_read(found.versions, other, witnesses)
+          and has_idle_branch(found.branches, other, places) {
+        found.change_count < changes_needed(found.branches, other, places)
+      }
+    }
+}
+
 // Says that the versions could have these wordings, one each. A lost ancestor or a gap may be given
 // any text at all.
 spec fn could_all_read(versions: [Version], wordings: [List<Text?>], witnesses: [Witness]) -> Bool {
@@ -57,6 +79,13 @@ spec fn could_all_read(versions: [Version], wordings: [List<Text?>], witnesses: 
 // Counts the changes that the tree would need if its versions had these wordings.
 spec fn changes_needed(branches: [Branch], wordings: [List<Text?>], places: Int) -> Int {
   branches.sum(branch => range_list(0, places).count(at => differs(branch, wordings, at)))
+}
+
+// Says that these wordings leave some branch with no change, so that it could be collapsed.
+spec fn has_idle_branch(branches: [Branch], wordings: [List<Text?>], places: Int) -> Bool {
+  any branch in branches {
+    every at in 0..places { not differs(branch, wordings, at) }
+  }
 }
 
 spec fn differs(branch: Branch, wordings: [List<Text?>], place: Int) -> Bool {

@@ -7,7 +7,9 @@ part promises, report, proofs/stemma
 
 import ./core/collapse { collapse }
 import ./core/collation { Collation, Place, can_guide, can_line_up, collate }
-import ./core/fewest { cheapest_wordings, is_allowed, is_tree }
+import ./core/fewest {
+  cheapest_wordings, find_forced, is_allowed, is_cheapest, is_tree, must_change,
+}
 import ./core/mixing { find_mixtures }
 import ./core/packed { pack }
 import ./core/search { search }
@@ -113,21 +115,12 @@ pub fn reconstruct(witnesses: [Witness], options: Options = Options {}) -> Stemm
     }
   }
 
-  // The count is what the returned wordings need, and no others on this tree need fewer.
   claim if succeeds {
-    result.change_count == changes_needed(
-      result.branches,
-      result.versions.map(it => it.wording),
-      witnesses[0].wording.size,
-    )
+    has_fewest_changes(result, witnesses, witnesses[0].wording.size)
   }
 
   claim if succeeds {
-    every other: [List<Text?>] {
-      if could_all_read(result.versions, other, witnesses) {
-        result.change_count <= changes_needed(result.branches, other, witnesses[0].wording.size)
-      }
-    }
+    needs_every_branch(result, witnesses, witnesses[0].wording.size)
   }
 
   claim if succeeds {
@@ -144,26 +137,12 @@ pub fn reconstruct(witnesses: [Witness], options: Options = Options {}) -> Stemm
   collation = collate(witnesses)
   (shape, mixtures) = find_shape(collation, options)
   ties = find_ties(shape, collation)
+  check_support(shape, collation, ties)
   versions = word_versions(shape, collation, ties)
-  proof copies_are_placed(versions, shape, collation, witnesses)
-  proof copies_keep_their_words(versions, shape, collation, witnesses)
-
   branches = list_branches(shape, versions, ties)
-  proof changes_add_up(branches, versions, witnesses, collation.places.size)
-  prove every other: [List<Text?>] {
-    if could_all_read(versions, other, witnesses) {
-      changes_needed(branches, versions.map(it => it.wording), collation.places.size)
-        <= changes_needed(branches, other, collation.places.size)
-    }
-  } by {
-    no_wordings_are_cheaper(branches, versions, other, shape, collation, witnesses)
-  }
-
-  proof outsider_is_placed(branches, versions, shape, collation, options.origin)
-
   root: Size? = if options.origin is :unknown { none } else { 0 }
   conflicts = find_conflicts(branches, collation)
-  Stemma {
+  found = Stemma {
     versions,
     root,
     conflicts,
@@ -172,6 +151,13 @@ pub fn reconstruct(witnesses: [Witness], options: Options = Options {}) -> Stemm
     change_count: branches.sum(branch => branch.changes.size),
     branches,
   }
+
+  proof copies_are_placed(found.versions, shape, collation, witnesses)
+  proof copies_keep_their_words(found.versions, shape, collation, witnesses)
+  proof count_is_fewest(found, shape, collation, witnesses)
+  proof outsider_is_placed(found.branches, found.versions, shape, collation, options.origin)
+
+  found
 }
 
 // Returns the position in `versions` at which a copy stands, or none if there's no such copy.
@@ -284,6 +270,44 @@ fn word_place(edit versions: [Version], shape: Shape, place: Place, at: Size) {
   } by {
     no_texts_are_cheaper(shape, place, known, chosen, column(versions, at), other)
   }
+}
+
+// Confirms that no branch could be collapsed. Collapsing isn't proved, but this check of it is.
+fn check_support(shape: Shape, collation: Collation, ties: [Ties]) {
+  proved require shape.is_tree_of(collation.names.size) and collation.is_numbered()
+
+  claim every node in 1..shape.parents.size { is_supported(shape, collation, node) }
+
+  var confirmed = List.filled(shape.parents.size, false)
+  for node in 1..shape.parents.size {
+    invariant every other, is_confirmed in confirmed {
+      if is_confirmed { is_supported(shape, collation, other) }
+    }
+
+    invariant every done in 1..node { is_supported(shape, collation, done) }
+
+    if confirmed[node] { continue }
+    at = ties[node].forced.first() else panic("each branch that's kept has a certain change")
+
+    // One place may support many branches, and then it's only worked out once.
+    forced = forced_at(shape, collation.places[at])
+    if not forced[node] { panic("a certain change is in all the cheapest wordings") }
+    confirmed = List.filled_by(forced.size, other => confirmed[other] or forced[other])
+  }
+}
+
+fn forced_at(shape: Shape, place: Place) -> List<Bool> {
+  proved require shape.is_tree_of(place.readings.size) and place.is_numbered(shape.homes.size)
+
+  claim every node, is_forced in result {
+    if is_forced { supports(shape, place, node) }
+  }
+
+  known = shape.known_wordings(place.readings)
+  forced = find_forced(shape.parents, known, place.wordings.size)
+  proof forced_in_text_too(shape, place, known)
+
+  forced
 }
 
 fn list_branches(shape: Shape, versions: [Version], ties: [Ties]) -> List<Branch> {

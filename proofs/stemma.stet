@@ -60,13 +60,27 @@ spec fn keeps_readings(shape: Shape, place: Place, texts: [Text?]) -> Bool {
 spec fn is_worded(shape: Shape, place: Place, texts: [Text?]) -> Bool {
   opaque
 
-  keeps_readings(shape, place, texts)
-    and (every text in texts { (text is none) == place.wordings.is_empty() })
-    and every other: [Text?] {
-      if keeps_readings(shape, place, other) {
-        text_changes(shape.parents, texts) <= text_changes(shape.parents, other)
-      }
+  are_cheapest_texts(shape, place, texts)
+    and every text in texts { (text is none) == place.wordings.is_empty() }
+}
+
+spec fn are_cheapest_texts(shape: Shape, place: Place, texts: [Text?]) -> Bool {
+  keeps_readings(shape, place, texts) and every other: [Text?] {
+    if keeps_readings(shape, place, other) {
+      text_changes(shape.parents, texts) <= text_changes(shape.parents, other)
     }
+  }
+}
+
+// Says that a place changes on a node's branch, in all of its cheapest wordings.
+spec fn supports(shape: Shape, place: Place, node: Int) -> Bool {
+  every texts: [Text?] {
+    if are_cheapest_texts(shape, place, texts) { is_changed(shape.parents, texts, node) }
+  }
+}
+
+spec fn is_supported(shape: Shape, collation: Collation, node: Int) -> Bool {
+  any place in collation.places { supports(shape, place, node) }
 }
 
 spec fn is_changed(parents: [Size], texts: [Text?], node: Int) -> Bool {
@@ -111,6 +125,59 @@ proof fn no_texts_are_cheaper(
   prove is_allowed(numbers, known, place.wordings.size)
   merging_adds_no_change(shape.parents, chosen, texts, chosen.size)
   merging_adds_no_change(shape.parents, numbers, other, chosen.size)
+}
+
+proof fn forced_in_text_too(shape: Shape, place: Place, known: [Size?]) {
+  require shape.is_tree_of(place.readings.size), place.is_numbered(shape.homes.size)
+  require place.wordings.size > 0, shape.knows_only(known, place.readings)
+  require every i, reading in place.readings { reading is none or known[shape.homes[i]] == reading }
+
+  claim every node in 0..shape.parents.size {
+    if must_change(shape.parents, known, place.wordings.size, node) { supports(shape, place, node) }
+  }
+
+  prove every texts: [Text?] {
+    if are_cheapest_texts(shape, place, texts) {
+      every node in 0..shape.parents.size {
+        if must_change(shape.parents, known, place.wordings.size, node) {
+          is_changed(shape.parents, texts, node)
+        }
+      }
+    }
+  } by {
+    cheapest_as_numbers_too(shape, place, known, texts)
+  }
+}
+
+proof fn cheapest_as_numbers_too(shape: Shape, place: Place, known: [Size?], texts: [Text?]) {
+  require shape.is_tree_of(place.readings.size), place.is_numbered(shape.homes.size)
+  require place.wordings.size > 0, shape.knows_only(known, place.readings)
+  require every i, reading in place.readings { reading is none or known[shape.homes[i]] == reading }
+  require are_cheapest_texts(shape, place, texts)
+
+  claim is_cheapest(
+    shape.parents,
+    known,
+    place.wordings.size,
+    texts.map(text => number_of(place, text)),
+  )
+
+  numbers = texts.map(text => number_of(place, text))
+  prove every i, text in place.wordings { number_of(place, text) == i }
+  prove every i, reading in place.readings { reading is none or reading == numbers[shape.homes[i]] }
+  prove is_allowed(numbers, known, place.wordings.size)
+  merging_adds_no_change(shape.parents, numbers, texts, texts.size)
+  prove fewest.changes(shape.parents, numbers, texts.size) <= text_changes(shape.parents, texts)
+  prove every other: [Size] {
+    if is_allowed(other, known, place.wordings.size) {
+      text_changes(shape.parents, texts) <= fewest.changes(shape.parents, other, texts.size)
+    }
+  } by {
+    other_texts = other.map(number => place.wordings.get(number))
+    prove keeps_readings(shape, place, other_texts)
+    prove text_changes(shape.parents, texts) <= text_changes(shape.parents, other_texts)
+    merging_adds_no_change(shape.parents, other, other_texts, texts.size)
+  }
 }
 
 // Merging wordings, in either direction, never adds a change.
@@ -242,16 +309,36 @@ proof fn count_by_node(
   }
 }
 
+spec fn changes_at(branches: [Branch], wordings: [List<Text?>], at: Int) -> Int {
+  branches.count(branch => differs(branch, wordings, at))
+}
+
+// If no place is cheaper, then the total is only as cheap if each place is.
+proof fn compare_totals(branches: [Branch], own: [List<Text?>], other: [List<Text?>], end: Int) {
+  require every at in 0..end {
+    changes_at(branches, own, at) <= changes_at(branches, other, at)
+  }
+
+  spec least = range_list(0, end).sum(at => changes_at(branches, own, at))
+  spec total = range_list(0, end).sum(at => changes_at(branches, other, at))
+  claim least <= total
+  claim least < total or every at in 0..end {
+    changes_at(branches, own, at) == changes_at(branches, other, at)
+  }
+
+  if end > 0 { compare_totals(branches, own, other, end - 1) }
+}
+
 proof fn count_by_place(branches: [Branch], wordings: [List<Text?>], places: Int) {
   claim changes_needed(branches, wordings, places)
-    == range_list(0, places).sum(at => branches.count(branch => differs(branch, wordings, at)))
+    == range_list(0, places).sum(at => changes_at(branches, wordings, at))
 
   sum_by_rows_or_columns(
     branches,
     range_list(0, places),
     (branch, at) => Int(differs(branch, wordings, at)),
     branch => range_list(0, places).count(at => differs(branch, wordings, at)),
-    at => branches.count(branch => differs(branch, wordings, at)),
+    at => changes_at(branches, wordings, at),
   )
 }
 
@@ -271,11 +358,19 @@ proof fn no_wordings_are_cheaper(
 
   claim changes_needed(branches, versions.map(it => it.wording), collation.places.size)
     <= changes_needed(branches, other, collation.places.size)
+  claim if has_idle_branch(branches, other, collation.places.size)
+      and every node in 1..shape.parents.size { is_supported(shape, collation, node) } {
+    changes_needed(branches, versions.map(it => it.wording), collation.places.size)
+      < changes_needed(branches, other, collation.places.size)
+  }
 
   own = versions.map(it => it.wording)
   prove every at in 0..collation.places.size {
-    branches.count(branch => differs(branch, own, at))
-      <= branches.count(branch => differs(branch, other, at))
+    changes_at(branches, own, at) < changes_at(branches, other, at)
+      or changes_at(branches, own, at) == changes_at(branches, other, at)
+        and every branch in branches {
+          if supports(shape, collation.places[at], branch.to) { differs(branch, other, at) }
+        }
   } by {
     texts = other.map(wording => text_at(wording, at))
     prove keeps_readings(shape, collation.places[at], texts)
@@ -286,6 +381,39 @@ proof fn no_wordings_are_cheaper(
 
   count_by_place(branches, own, collation.places.size)
   count_by_place(branches, other, collation.places.size)
+  compare_totals(branches, own, other, collation.places.size)
+}
+
+proof fn count_is_fewest(found: Stemma, shape: Shape, collation: Collation, witnesses: [Witness]) {
+  spec versions = found.versions
+  spec branches = found.branches
+  spec places = collation.places.size
+
+  require collation.is_of(witnesses), lists_copies(versions, shape, collation, collation.names.size)
+  require shape.is_tree_of(collation.names.size), versions.size == shape.parents.size
+  require follows(branches, shape.parents),
+    every branch in branches { is_accurate(branch, versions) }
+  require every at, place in collation.places { is_worded(shape, place, column(versions, at)) }
+  require every version in versions { version.wording.size == places }
+  require every node in 1..shape.parents.size { is_supported(shape, collation, node) }
+  require found.change_count == branches.sum(branch => branch.changes.size)
+
+  claim has_fewest_changes(found, witnesses, places)
+  claim needs_every_branch(found, witnesses, places)
+
+  copies_keep_their_words(versions, shape, collation, witnesses)
+  changes_add_up(branches, versions, witnesses, places)
+  prove every other: [List<Text?>] {
+    if could_all_read(versions, other, witnesses) {
+      found.change_count + Int(has_idle_branch(branches, other, places))
+        <= changes_needed(branches, other, places)
+    }
+  } by {
+    no_wordings_are_cheaper(branches, versions, other, shape, collation, witnesses)
+  }
+
+  prove could_all_read(versions, versions.map(it => it.wording), witnesses)
+  prove not has_idle_branch(branches, versions.map(it => it.wording), places)
 }
 
 spec fn hangs_from(shape: Shape, collation: Collation, origin: Origin) -> Bool {
