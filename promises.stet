@@ -123,6 +123,30 @@ spec fn meets_others_at_root(branches: [Branch], home: Int, is_alone: Bool) -> B
   }
 }
 
+spec fn is_fairly_flagged(mixture: Mixture, witnesses: [Witness], options: Options) -> Bool {
+  mixture.changes_saved >= options.min_mixture_saving
+    and (every source in mixture.sources { is_cited_truly(source, mixture.copies, witnesses) })
+    and match options.origin {
+      :unknown => true
+      :original(name) | :outsider(name) => not mixture.copies.has(name)
+    }
+}
+
+// Says that a source's inferred places are just those of its places that aren't shared.
+spec fn is_cited_truly(source: Source, flagged: [Text], witnesses: [Witness]) -> Bool {
+  (every at in source.inferred { source.places.has(at) }) and every at in source.places {
+    source.inferred.has(at) != share_wording(witnesses, flagged, source.nearest_copy, at)
+  }
+}
+
+spec fn share_wording(witnesses: [Witness], group: [Text], other: Text, place: Int) -> Bool {
+  any a in witnesses {
+    a.name == other and text_at(a.wording, place) is not none and any b in witnesses {
+      group.has(b.name) and text_at(b.wording, place) == text_at(a.wording, place)
+    }
+  }
+}
+
 spec fn is_accurate(branch: Branch, versions: [Version]) -> Bool {
   branch.from < branch.to < versions.size
     and lists_differences(

@@ -10,7 +10,7 @@ import ./core/collation { Collation, Place, can_guide, can_line_up, collate }
 import ./core/fewest {
   cheapest_wordings, find_forced, is_allowed, is_cheapest, is_tree, must_change,
 }
-import ./core/mixing { find_mixtures }
+import ./core/mixing { find_mixtures, is_alike, is_fair }
 import ./core/packed { pack }
 import ./core/search { search }
 import ./core/shape { Shape }
@@ -133,6 +133,9 @@ pub fn reconstruct(witnesses: [Witness], options: Options = Options {}) -> Stemm
 
   claim if succeeds { (result.root is none) == (options.origin is :unknown) }
   claim if succeeds { is_rooted_by(result, options.origin) }
+  claim if succeeds {
+    every mixture in result.mixtures { is_fairly_flagged(mixture, witnesses, options) }
+  }
 
   collation = collate(witnesses)
   (shape, mixtures) = find_shape(collation, options)
@@ -156,6 +159,7 @@ pub fn reconstruct(witnesses: [Witness], options: Options = Options {}) -> Stemm
   proof copies_keep_their_words(found.versions, shape, collation, witnesses)
   proof count_is_fewest(found, shape, collation, witnesses)
   proof outsider_is_placed(found.branches, found.versions, shape, collation, options.origin)
+  proof evidence_is_in_the_copies(found.mixtures, collation, witnesses, options)
 
   found
 }
@@ -167,6 +171,8 @@ pub fn Stemma.version_of(self, name: Str) -> Size? {
 
 // Returns the collapsed tree, with its root on top. One that has no root hangs from its middle.
 fn find_shape(collation: Collation, options: Options) -> (Shape, List<Mixture>) {
+  proved require collation.is_numbered()
+
   claim every witnesses: [Witness] {
     if can_line_up(witnesses) and collation.is_of(witnesses) {
       succeeds == is_usable(witnesses, options.origin)
@@ -175,6 +181,7 @@ fn find_shape(collation: Collation, options: Options) -> (Shape, List<Mixture>) 
 
   claim if succeeds { result.0.is_tree_of(collation.names.size) }
   claim if succeeds { hangs_from(result.0, collation, options.origin) }
+  claim if succeeds { are_fair(result.1, collation, options) }
 
   guide: Size? = match options.origin {
     :unknown => none

@@ -30,6 +30,29 @@ pub data Mixture {
   rivals: List<List<Text>>,
 }
 
+// Says that one of a group has the same wording at a place as another copy, and that it's no gap.
+pub spec fn is_alike(collation: Collation, group: [Text], other: Text, at: Size) -> Bool {
+  at < collation.places.size and any i, a in collation.places[at].readings {
+    collation.names.get(i) == other
+      and a is not none
+      and any j, b in collation.places[at].readings {
+        a == b and j < collation.names.size and group.has(collation.names[j])
+      }
+  }
+}
+
+spec fn is_true_of(source: Source, group: [Text], collation: Collation) -> Bool {
+  (every at in source.inferred { source.places.has(at) }) and every at in source.places {
+    source.inferred.has(at) != is_alike(collation, group, source.nearest_copy, at)
+  }
+}
+
+pub spec fn is_fair(mixture: Mixture, collation: Collation, guide: Size?, min_saving: Int) -> Bool {
+  mixture.changes_saved >= min_saving
+    and (every i, name in collation.names { guide != i or not mixture.copies.has(name) })
+    and every source in mixture.sources { is_true_of(source, mixture.copies, collation) }
+}
+
 // A suspect is flagged if the odds of a coincidence seem to be below this. Those odds are a rough
 // estimate, and the numbers here were chosen on made-up families. tests/mixing.tests measures them.
 const max_chance = 0.05
@@ -77,9 +100,15 @@ pub fn find_mixtures(
   min_saving: Int,
 ) -> List<Mixture> {
   require min_saving >= 1
+  proved require collation.is_numbered()
+
+  claim every mixture in result { is_fair(mixture, collation, guide, min_saving) }
 
   var draft = tree, mixtures = List<Mixture>(), set_aside = List<(Suspect, Mixture)>()
   loop {
+    invariant every mixture in mixtures { is_fair(mixture, collation, guide, min_saving) }
+    invariant every held in set_aside { is_fair(held.1, collation, guide, min_saving) }
+
     background = measure_background(draft, collation)
     suspects = find_suspects(edit draft, collation, guide, min_saving)
     suspect = suspects.min_by(it => it.rank(background, collation)) else break
@@ -116,6 +145,10 @@ fn find_suspects(
   guide: Size?,
   min_saving: Int,
 ) -> List<Suspect> {
+  claim every suspect in result {
+    suspect.saved >= min_saving and every witness in suspect.copies { guide != witness }
+  }
+
   copy_count = draft.copies().size
   var suspects = List<Suspect>()
   for piece in draft.ends() {
@@ -284,6 +317,11 @@ fn Suspect.is_chance(self, rate: F64, collation: Collation) -> Bool {
 }
 
 fn describe(suspect: Suspect, suspects: [Suspect], draft: Draft, collation: Collation) -> Mixture {
+  proved require collation.is_numbered()
+
+  claim result.changes_saved == suspect.saved and suspect.is_named(result.copies, collation)
+  claim every source in result.sources { is_true_of(source, result.copies, collation) }
+
   var sources = suspect.evidence().map(bits => describe_source(bits, suspect, draft, collation))
   sources.sort_by(source => (-source.places.size, source.nearest_copy[..]))
 
@@ -299,7 +337,15 @@ fn describe(suspect: Suspect, suspects: [Suspect], draft: Draft, collation: Coll
   }
 }
 
+spec fn Suspect.is_named(self, names: [Text], collation: Collation) -> Bool {
+  every i, name in collation.names {
+    names.has(name) == any witness in @copies { witness == i }
+  }
+}
+
 fn Suspect.names(self, collation: Collation) -> List<Text> {
+  claim if collation.is_numbered() { @is_named(result, collation) }
+
   @copies.sorted().map(witness => copy collation.names[witness])
 }
 
@@ -323,6 +369,12 @@ fn describe_source(
   draft: Draft,
   collation: Collation,
 ) -> Source {
+  proved require collation.is_numbered()
+
+  claim every names: [Text] {
+    if suspect.is_named(names, collation) { is_true_of(result, names, collation) }
+  }
+
   packing = draft.packing
   others = draft.copies().filter(witness => not suspect.copies.has(witness)).sorted()
   nearest = others.min_by(witness => {

@@ -455,3 +455,46 @@ proof fn outsider_is_placed(
     prove names.size == 1 or names[0] != names[1]
   }
 }
+
+spec fn are_fair(mixtures: [Mixture], collation: Collation, options: Options) -> Bool {
+  every mixture in mixtures {
+    is_fair(mixture, collation, none, options.min_mixture_saving) and match options.origin {
+      :unknown => true
+      :original(name) | :outsider(name) => not mixture.copies.has(name)
+    }
+  }
+}
+
+proof fn alike_in_text_too(
+  collation: Collation,
+  witnesses: [Witness],
+  group: [Text],
+  other: Text,
+  at: Size,
+) {
+  require collation.is_of(witnesses)
+
+  claim is_alike(collation, group, other, at) == share_wording(witnesses, group, other, at)
+}
+
+proof fn evidence_is_in_the_copies(
+  mixtures: [Mixture],
+  collation: Collation,
+  witnesses: [Witness],
+  options: Options,
+) {
+  require collation.is_of(witnesses), are_fair(mixtures, collation, options)
+
+  claim every mixture in mixtures { is_fairly_flagged(mixture, witnesses, options) }
+
+  prove every mixture in mixtures {
+    every source in mixture.sources {
+      every at in source.places {
+        is_alike(collation, mixture.copies, source.nearest_copy, at)
+          == share_wording(witnesses, mixture.copies, source.nearest_copy, at)
+      }
+    }
+  } by {
+    alike_in_text_too(collation, witnesses, mixture.copies, source.nearest_copy, at)
+  }
+}
