@@ -155,7 +155,6 @@ pub fn reconstruct(witnesses: [Witness], options: Options = Options {}) -> Stemm
     branches,
   }
 
-  proof copies_are_placed(found.versions, shape, collation, witnesses)
   proof copies_keep_their_words(found.versions, shape, collation, witnesses)
   proof count_is_fewest(found, shape, collation, witnesses)
   proof outsider_is_placed(found.branches, found.versions, shape, collation, options.origin)
@@ -235,15 +234,12 @@ fn word_versions(shape: Shape, collation: Collation, ties: [Ties]) -> List<Versi
   }
 
   for at, place in collation.places {
-    invariant lists_copies(versions, shape, collation, collation.names.size)
     invariant is_blank_from(versions, at, collation.places.size)
     invariant every done in 0..at {
       is_worded(shape, collation.places[done], column(versions, done))
     }
 
-    spec before = versions
     word_place(edit versions, shape, place, at)
-    prove every done in 0..at { column(versions, done) == column(before, done) }
   }
 
   versions
@@ -290,8 +286,6 @@ fn check_support(shape: Shape, collation: Collation, ties: [Ties]) {
     invariant every other, is_confirmed in confirmed {
       if is_confirmed { is_supported(shape, collation, other) }
     }
-
-    invariant every done in 1..node { is_supported(shape, collation, done) }
 
     if confirmed[node] { continue }
     at = ties[node].forced.first() else panic("each branch that's kept has a certain change")

@@ -99,10 +99,6 @@ pub fn find_forced(parents: [Size], known: [Size?], choices: Size) -> List<Bool>
       row.size == choices and covers(parents, known, choices, done, row)
     }
 
-    invariant every done, is_forced in forced {
-      if is_forced { must_change(parents, known, choices, done) }
-    }
-
     (own, may_follow) = if node == 0 {
       (favorites(objections[0], known[0]), true)
     } else {

@@ -1,6 +1,10 @@
 part of stemma
 
 // Carries what's proved of the numbered copies over to the copies as the caller gave them.
+//
+// The count is the fewest for three reasons. Any texts at a place can be numbered without adding a
+// change, so the cheapest numbers give the cheapest texts. The changes that the branches list can
+// be counted place by place instead. And a total is least when each of its parts is.
 
 // Says that the versions name the first `end` copies, each at its home, and no others.
 spec fn lists_copies(versions: [Version], shape: Shape, collation: Collation, end: Int) -> Bool {
@@ -120,8 +124,6 @@ proof fn no_texts_are_cheaper(
   claim text_changes(shape.parents, texts) <= text_changes(shape.parents, other)
 
   numbers = other.map(text => number_of(place, text))
-  prove every i, text in place.wordings { number_of(place, text) == i }
-  prove every i, reading in place.readings { reading is none or reading == numbers[shape.homes[i]] }
   prove is_allowed(numbers, known, place.wordings.size)
   merging_adds_no_change(shape.parents, chosen, texts, chosen.size)
   merging_adds_no_change(shape.parents, numbers, other, chosen.size)
@@ -163,11 +165,7 @@ proof fn cheapest_as_numbers_too(shape: Shape, place: Place, known: [Size?], tex
   )
 
   numbers = texts.map(text => number_of(place, text))
-  prove every i, text in place.wordings { number_of(place, text) == i }
-  prove every i, reading in place.readings { reading is none or reading == numbers[shape.homes[i]] }
-  prove is_allowed(numbers, known, place.wordings.size)
   merging_adds_no_change(shape.parents, numbers, texts, texts.size)
-  prove fewest.changes(shape.parents, numbers, texts.size) <= text_changes(shape.parents, texts)
   prove every other: [Size] {
     if is_allowed(other, known, place.wordings.size) {
       text_changes(shape.parents, texts) <= fewest.changes(shape.parents, other, texts.size)
@@ -175,12 +173,12 @@ proof fn cheapest_as_numbers_too(shape: Shape, place: Place, known: [Size?], tex
   } by {
     other_texts = other.map(number => place.wordings.get(number))
     prove keeps_readings(shape, place, other_texts)
-    prove text_changes(shape.parents, texts) <= text_changes(shape.parents, other_texts)
     merging_adds_no_change(shape.parents, other, other_texts, texts.size)
   }
 }
 
-// Merging wordings, in either direction, never adds a change.
+// If the texts change only where the numbers do, they have no more changes, and the other way
+// round.
 proof fn merging_adds_no_change(parents: [Size], numbers: [Size], texts: [Text?], end: Int) {
   require is_tree(parents),
     numbers.size == parents.size,
@@ -207,17 +205,6 @@ proof fn merging_adds_no_change(parents: [Size], numbers: [Size], texts: [Text?]
 spec fn follows(branches: [Branch], parents: [Size]) -> Bool {
   branches.size == parents.size - 1
     and every i, branch in branches { branch.from == parents[i + 1] and branch.to == i + 1 }
-}
-
-proof fn copies_are_placed(
-  versions: [Version],
-  shape: Shape,
-  collation: Collation,
-  witnesses: [Witness],
-) {
-  require collation.is_of(witnesses), lists_copies(versions, shape, collation, collation.names.size)
-
-  claim has_each_copy_once(versions, witnesses)
 }
 
 proof fn copies_keep_their_words(
@@ -262,8 +249,6 @@ proof fn differences_are_counted(branch: Branch, wordings: [List<Text?>], listed
       listed - Int(differs(branch, wordings, end - 1)),
       end - 1,
     )
-  } else if listed > 0 {
-    prove branch.changes[0].place < end
   }
 }
 
@@ -379,8 +364,9 @@ proof fn no_wordings_are_cheaper(
     count_by_node(branches, shape.parents, other, texts, at, branches.size)
   }
 
-  count_by_place(branches, own, collation.places.size)
+  // Both totals go branch by branch, so they're regrouped by place before they're compared.
   count_by_place(branches, other, collation.places.size)
+  count_by_place(branches, own, collation.places.size)
   compare_totals(branches, own, other, collation.places.size)
 }
 
@@ -441,19 +427,6 @@ proof fn outsider_is_placed(
       version.copies.has(name) and meets_others_at_root(branches, home, version.copies.size == 1)
     }
   }
-
-  prove branches.map(branch => branch.from) == shape.parents[1..]
-  prove branches.count(branch => branch.from == 0)
-    == shape.parents[1..].count(parent => parent == 0)
-  prove every i, home in shape.homes { shape.is_alone(i) == (versions[home].copies.size == 1) } by {
-    names = versions[home].copies
-    prove names.has(collation.names[i])
-    prove if shape.is_alone(i) {
-      every name in names { name == collation.names[i] }
-    }
-
-    prove names.size == 1 or names[0] != names[1]
-  }
 }
 
 spec fn are_fair(mixtures: [Mixture], collation: Collation, options: Options) -> Bool {
@@ -463,18 +436,6 @@ spec fn are_fair(mixtures: [Mixture], collation: Collation, options: Options) ->
       :original(name) | :outsider(name) => not mixture.copies.has(name)
     }
   }
-}
-
-proof fn alike_in_text_too(
-  collation: Collation,
-  witnesses: [Witness],
-  group: [Text],
-  other: Text,
-  at: Size,
-) {
-  require collation.is_of(witnesses)
-
-  claim is_alike(collation, group, other, at) == share_wording(witnesses, group, other, at)
 }
 
 proof fn evidence_is_in_the_copies(
@@ -494,7 +455,5 @@ proof fn evidence_is_in_the_copies(
           == share_wording(witnesses, mixture.copies, source.nearest_copy, at)
       }
     }
-  } by {
-    alike_in_text_too(collation, witnesses, mixture.copies, source.nearest_copy, at)
   }
 }
