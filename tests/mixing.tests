@@ -74,6 +74,22 @@ test "two matches are too few, unless the caller says so" {
   expect flagged(copies, Options { ..from_o, min_mixture_saving: 2 }) == [["X"]]
 }
 
+// A second source saves three of X's changes, and it has this many more that match nothing.
+fn with_own_changes(count: Size) -> List<Witness> {
+  var copies = with_two_lines(["X aaaa---bbb--------"])
+  for edit witness in copies {
+    witness.wording.grow_by(count, if witness.name == "X" { "z" } else { "-" })
+  }
+
+  copies
+}
+
+test "a second source has to save a fifth of a copy's changes" {
+  count = each(12, 13)
+  [mixture] = reconstruct(with_own_changes(count), from_o).mixtures else panic("there's one")
+  expect ([mixture.copies] + mixture.rivals).has(["X"]) == (count == 12)
+}
+
 test "gaps are no evidence of mixing" {
   expect flagged(with_two_lines(["X aaaa---???--------"])) == []
   expect flagged(with_two_lines(["X aaaa---???--------", "B3 -------???bbbb---z"])) == []
@@ -104,11 +120,7 @@ test "a fragment of one source isn't named for having some of the evidence" {
 }
 
 test "a blank copy doesn't get a copy with too many changes of its own flagged" {
-  var copies = with_two_lines(["X aaaa---bbb--------"])
-  for edit witness in copies {
-    witness.wording.grow_by(13, if witness.name == "X" { "z" } else { "-" })
-  }
-
+  copies = with_own_changes(13)
   blank = Witness { name: "blank", wording: List<Text?>.filled(31, none) }
   for mixtures in mixtures_by_any_seed(copies) + mixtures_by_any_seed(copies + [blank]) {
     expect not mixtures.any(mixture => mixture.copies.has("X"))
@@ -158,6 +170,24 @@ test "the original and the outsider are never named, nor most of an unrooted fam
       :original(name) | :outsider(name) => expect not names.has(name)
     }
   }
+}
+
+test "most of an unrooted family isn't named, even where it would settle a conflict" {
+  // These are the few seeds, in the first 700, on which it would.
+  seed = each(284, 355, 364, 579, 659, 686)
+  copies = damaged_family(seed, 4 + seed % 9, 100)
+  mixtures = reconstruct(copies, Options { attempts: 1 }).mixtures
+  expect mixtures.flat_map(it => [it.copies] + it.rivals).all(it => it.size * 2 <= copies.size)
+}
+
+test "the clearest mixture and its main source come first, and no copy is flagged twice" (
+  seed: u32,
+) {
+  mixtures = reconstruct(with_mixtures(seed, 3), Options { attempts: 1 }).mixtures
+  expect mixtures.map(it => -it.changes_saved).is_sorted()
+  expect mixtures.all(it => it.sources[0].places.size >= it.sources[1].places.size)
+  names = mixtures.flat_map(it => copy it.copies)
+  expect Set.of(names).size == names.size
 }
 
 test "among fragments, all the evidence is still wording that a flagged copy has" (seed: u32) {

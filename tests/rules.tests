@@ -84,6 +84,16 @@ fn expect_no_better_move(run: Solved) {
   for other in run.tree.rearrangements() { expect other.fewest_changes() >= run.found.change_count }
 }
 
+test "asking for more attempts never does worse, and sometimes does better" {
+  savings = List.filled_by(8, seed => {
+    witnesses = noise(seed, 14, 20, 3)
+    reconstruct(witnesses, Options { attempts: 1 }).change_count
+      - reconstruct(witnesses).change_count
+  })
+
+  expect savings.all(saving => saving >= 0) and savings.sum() > 0
+}
+
 test "the order of the copies doesn't matter" (seed: u32) {
   var shuffled = sample(seed), rng = random.new(seed)
   rng.shuffle(edit shuffled)

@@ -1,6 +1,8 @@
 // Tries the rules in NOTES.md that choose among answers which need equally few changes.
+import stemma { Options, Origin, reconstruct }
+import ../core/samples { noise }
 import ./drawn { Solved, damaged_family, many_wordings, solve, solved }
-import ./model { Tree }
+import ./model { Tree, tree_of }
 
 test "in a tie, an ancestor follows the one above, or else the commonest, or else the first" (
   seed: u32,
@@ -34,6 +36,23 @@ test "inner branches are collapsed first, then the original's, and the outsider'
   seed: u32,
 ) {
   expect_collapsed_in_order(solved(seed))
+}
+
+// With so few places, several copies could often stand at the same fork.
+test "that order holds whichever copy is the original or the outsider" (seed: u32) {
+  witnesses = noise(seed, 5, 2, 4)
+  for guide in witnesses.filter(it => it.wording.any(text => text is not none)) {
+    for origin in [Origin.original(guide.name), Origin.outsider(guide.name)] {
+      options = Options { origin, attempts: 1 }
+      found = reconstruct(witnesses, options)
+      expect_collapsed_in_order(Solved {
+        witnesses,
+        options,
+        tree: tree_of(found, witnesses),
+        found,
+      })
+    }
+  }
 }
 
 // A branch that was kept has to be needed even with the branches of later turns put back.
