@@ -1,7 +1,7 @@
 # Notes
 
 ## Open questions about the spec
-None.
+- **Should the search for mixtures also try other trees that are just as good?** Two rules below say that a mixed ancestor's copies are flagged together, and that rivals are named. Today that only holds for copies which hang together on the one tree that the search found. In tests/mixing.tests, "copies of a mixed copy are flagged with it" passes with the default seed, but with about two seeds in three, the innocent A + A2 are flagged with no rival. A fragment can hide a mixed copy in the same way. Mending this would change which copies are flagged in other ties, and take more time, so for now it stands.
 
 ## Rules that must always hold
 1. The number of changes that I'm told is exactly the fewest that the returned tree needs.

@@ -66,19 +66,32 @@ X: like A at #0 #2 #3 (and a relative of A at #1), but like B at #7 #8 #9
 ## What to expect
 - The search moves branches until no single move helps. It returns one tree, and can't promise that no other is better.
 - A mixture is a hint. In made-up families of 10 to 100 copies, with a few hundred places and five or more slips in each copy, nine in ten lone mixtures of two clearly different copies were found. With few places, or with several mixtures among few copies, most are missed. In the families tried that had no mixture, at most 6 in 100 had a copy flagged.
+- A mixed copy's own copies, or a fragment, can hide it. One of its sources may then be flagged in its place, with no rival named. That depends on the `seed`, so try a few before you rely on a mixture.
 - A mixed copy stays on the tree and may bend it, so try again without it, as the demo does.
 - On one core, 200 copies of 1,000 places take about 0.3 s, 1,000 copies of 2,000 places 20 s and 250 MB, and 2,000 of those 2 minutes. Large inputs are quicker with fewer `attempts`.
 
 ## What's proved, and what's only tested
-Proved, for calls that return:
-- The step that words the ancestors at one place keeps the wordings that it's told are known, and no other choice among that place's wordings needs fewer changes, whatever the tree's shape (core/fewest.stet). Handing it the copies' wordings as numbers, and turning its answer back into text, are only tested.
+The proofs go from the text that you give `reconstruct` to the result that you get, at any size. promises.stet defines their terms. They cover the calls that return: that no call panics or runs forever is only tested.
+
+**Proved:**
+- `change_count` is exactly the fewest for the returned tree. The returned wordings need that many changes, and no way of wording the lost ancestors and filling the gaps needs fewer. So a gap costs no change.
+- The branches form one tree. Each copy is on it once, and no other name is. A version has a gap just where every copy has one.
 - Each branch lists just the places at which its two ends have different wordings, once each, and `change_count` is the total of those lists.
-- The tree has a root exactly when you name an original or an outsider. Where the root lies is only tested.
+- The tree has a root exactly when you name an original or an outsider, and the branches lead away from it. An original stands at the root. An outsider that's alone at a tip is one branch from the root, and any other stands at it.
+- Of a source's `places`, those that aren't `inferred` are just the shared ones. The original and the outsider are never flagged, and `changes_saved` is at least your minimum. None of that says that a mixture is found, or that its places and its saving are the right ones.
+- `reconstruct` fails just for the reasons given above. Which `Problem` it gives is only tested.
 
-Tested on generated copies, against a slow model that shares no code with the package:
-- From your text to the result, `change_count` is the fewest for the returned tree, and each copy is on it once, in its own words.
-- Collapsing any branch would cost a change, and moving one saves none.
-- Shared gaps change nothing, and nor does the order of the copies.
+**Checked on every call.** Collapsing branches isn't proved. It's proved that a slip there can't give you a result that breaks these two rules, since the call would panic instead:
+- Every branch has a change, and any wordings that make its two ends alike need more changes.
+- Copies that stand together agree, so that each copy's version has that copy's own wording.
+
+**Tested against a slow model** that shares no code with the package. It's tried on thousands of small sets of copies, and on some dozens of larger ones, with up to 30 copies, 800 places or 15 wordings, and with each kind of root:
+- Moving one branch saves no change.
 - The conflicts, doubts, certain changes and loose copies are exactly as the model has them.
+- Ties are settled as NOTES.md says: an ancestor's wording, which branch is collapsed first, and where a tree with no root is listed from.
 
-Finding the true history and the mixed copies is tested on made-up families, and not on real manuscripts. Which places are shared and which inferred is only tested, in both the result and the report, by looking each one up in those families' copies.
+**Only tested, on examples and made-up families,** and not on real manuscripts:
+- Shared gaps change nothing else in the result, and a copy with only gaps fits everywhere and is in no mixture.
+- The order of the copies doesn't matter, and naming a root doesn't alter the number of changes.
+- The true history is found, and so are the mixed copies, with their sources, places and rivals. Each place is listed once, in rising order.
+- The report and `version_of` say what the result holds.
