@@ -1,6 +1,7 @@
 // Collapses the branches that no change supports.
 import ./collation { Place }
 import ./costs { Costs }
+import ./fewest { is_tree }
 import ./shape { Shape }
 
 // Returns a tree that needs just as few changes, but would need more without any one of its
@@ -36,6 +37,10 @@ fn collapse_where(shape: Shape, places: [Place], may_go: fn(Size, Size) -> Bool)
   var parents: List<Size> = [0], new_numbers: List<Size> = [0], old_numbers: List<Size> = [0]
   var focus: Size = 0  // This is a new number.
   for node in 1..shape.parents.size {
+    // These keep the proof's search short, for importers, who don't get proofs/found.
+    invariant is_tree(parents) and focus < parents.size and parents[0] == 0
+    invariant new_numbers.first() == 0 and every number in new_numbers { number < parents.size }
+
     while focus != new_numbers[shape.parents[node]] {
       costs.move_focus(old_numbers[focus], old_numbers[parents[focus]])
       focus = parents[focus]

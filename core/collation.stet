@@ -101,6 +101,11 @@ pub fn collate(witnesses: [Witness]) -> Collation fails Problem {
   }
 
   order = List.filled_by(witnesses.size, i => i).sorted_by(i => witnesses[i].name[..])
+
+  // Sorting loses no copy, and repeats none.
+  prove every i in 0..witnesses.size { order.has(i) }
+  prove order.all_distinct(i => i)
+
   Collation {
     names: order.map(i => copy witnesses[i].name),
     places: List.filled_by(first.wording.size, at => {

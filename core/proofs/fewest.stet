@@ -203,8 +203,9 @@ proof fn good_choices_are_cheapest(
     changes(parents, chosen, parents.size) <= changes(parents, other, parents.size)
   }
 
-  claim if is_cheapest(parents, known, choices, other) {
-    are_good_choices(parents, known, table, other)
+  claim if is_allowed(other, known, choices) {
+    changes(parents, chosen, parents.size) < changes(parents, other, parents.size)
+      or are_good_choices(parents, known, table, other)
   }
 
   if parents.size > 0 and is_allowed(other, known, choices) {
