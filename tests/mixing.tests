@@ -137,6 +137,14 @@ test "a fragment of one source doesn't fill a mixed group's gap with evidence" {
   }
 }
 
+test "a fragment's wording isn't cited where the mixed copy has a slip of its own" {
+  copies = with_two_lines(["X aaaaz--bbb--------", "scrap ????a?????????????"])
+  for mixtures in mixtures_by_any_seed(copies) {
+    expect mixtures.map(it => copy it.copies) == [["X"]]
+    expect mixtures[0].sources[0] == Source { nearest_copy: "A", places: [0, 1, 2, 3] }
+  }
+}
+
 test "a fragment is named with a mixed group if it shares a slip with one of them" {
   copies =
     with_two_lines(["X aaaa---bbb------m-", "Y aaaa---bbb------my", "scrap ?????????????????y"])
