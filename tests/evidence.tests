@@ -3,6 +3,7 @@ import random
 import stemma { Mixture, Options, Origin, Source, Stemma, Witness, reconstruct }
 import ../core/families { Scribes, blend, grow_family }
 import ../core/samples { witnesses }
+import ./drawn { Solved, solve }
 
 // X mixes the lines of A and B. Each row replaces the copy that has its name, or adds a new one.
 fn solved_with(rows: [Str]) -> Stemma {
@@ -101,6 +102,44 @@ test "the report calls a mixed copy like another just where both have one wordin
   (copies, found) = messy_family(seed)
   expect mixture_lines(found).map(line => copy line.cut('.').0)
     == found.mixtures.map(mixture => true_line(mixture, copies))
+}
+
+test "at each cited place, shared or inferred, a flagged copy is like some copy outside its group" {
+  set_time_limit(120s)
+  var checked = 0
+  for seed in 0..200 {
+    Solved { witnesses: copies, found, .. } = solve(seed, among_scraps(seed), attempts: 1)
+    for mixture in found.mixtures {
+      others = copies.filter(it => not mixture.copies.has(it.name))
+      for at in mixture.sources.flat_map(source => copy source.places) {
+        expect others.any(other => is_alike(copies, mixture.copies, other.name, at))
+      }
+
+      checked += 1
+    }
+  }
+
+  expect checked >= 50
+}
+
+// Has a mixed copy with slips of its own, and a fragment of a word or two at each of those.
+fn among_scraps(seed: Int) -> List<Witness> {
+  var rng = random.stream(seed, 2)
+  scribes = Scribes { copies: 10, places: 150, slips: 8, gap_percent: rng.below(10) }
+  var copies = grow_family(seed, scribes).witnesses
+  sources = rng.sample(copies, 2)
+  var mixed = blend(seed, "mixed", sources[0], sources[1])
+  for number in 0..15 {
+    (start, length, source) = (rng.below(scribes.places), rng.between(1, 2), rng.below(2))
+    mixed.wording[start] = "its own"
+    wording = List<Text?>.filled_by(scribes.places, at => {
+      if start <= at < start + length { copy sources[source].wording[at] } else { none }
+    })
+
+    copies.push(Witness { name: "scrap {number}", wording })
+  }
+
+  copies + [mixed]
 }
 
 // Has many gaps and coinciding slips, one mixed copy, and a group of three that come from another.
