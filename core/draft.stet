@@ -89,6 +89,25 @@ pub fn Draft.copies_in(self, piece: End) -> List<Size> {
 
 pub fn Draft.side(self, piece: End) -> read Row { @sides[piece] }
 
+// The cheapest wordings that a side would have without some of its copies, or none without all.
+pub fn Draft.side_without(self, piece: End, left_out: Set<Size>) -> Row? {
+  var sides = Map<End, Row>()
+  for end in reverse @spread([piece]) {
+    if @is_tip(end) {
+      if not left_out.has(end) { sides[end] = @sides[end] }
+      continue
+    }
+
+    (left, right) = @children(end)
+    kept = [left, right].filter_map(child => sides.swap_remove(child))
+    var side = copy kept.first() else continue
+    if kept is [a, b] { @packing.join(a, b, edit side) }
+    sides[end] = side
+  }
+
+  sides.swap_remove(piece)
+}
+
 // The changes on an end's branch that weren't packed.
 pub fn Draft.own_wordings(self, end: End) -> Size {
   if @is_tip(end) { @packing.own_wordings[end] } else { 0 }

@@ -6,7 +6,7 @@
 // flagged, and the search goes on without it.
 import ./collation { Collation, Place }
 import ./draft { Draft, End }
-import ./packed { Mask, count_common }
+import ./packed { Mask, Row, count_common }
 
 pub data Source {
   // The surviving copy that's most like this source.
@@ -68,17 +68,19 @@ const max_set_aside = 2
 // That has to leave this many copies, since even random ones look clean once few enough are left.
 const min_background = 8
 
-// A piece of the tree, with the places that don't fit where it is now, and each of its best two
-// sources.
+// A piece of the tree, with the places that don't fit its best single source, and each of its best
+// two.
 type Trial {
   piece: End,
+  // How many fewer places fit neither of the two.
+  saved: Size,
   misfits: Mask,
   sources: [Mask; 2],
   // An end of each source's branch.
   source_sites: [End; 2],
   // The changes on those two sources' branches and between them.
   span: Size,
-  // The changes on the branch that the piece is attached to now.
+  // The changes on the single source's branch.
   site_length: Size,
 }
 
@@ -87,7 +89,6 @@ type Suspect {
   copies: List<Size>,
   // The piece's other copies, which are only there because of their gaps.
   strays: List<Size>,
-  saved: Size,
   // The changes that it would still need with both sources.
   unexplained: Size,
 }
@@ -134,7 +135,7 @@ pub fn find_mixtures(
 // The lowest is the best. Where a copy and its source would save as much, the one that's left with
 // fewer changes of its own is more likely the mixture.
 fn Suspect.rank(self, background: Background, collation: Collation) -> (Bool, Int, Size, Size) {
-  (@is_chance(background.rate_without(self), collation), -@saved, @unexplained, @copies.size)
+  (@is_chance(background.rate_without(self), collation), -@trial.saved, @unexplained, @copies.size)
 }
 
 fn Suspect.piece_size(self) -> Size { @copies.size + @strays.size }
@@ -146,7 +147,7 @@ fn find_suspects(
   min_saving: Int,
 ) -> List<Suspect> {
   claim every suspect in result {
-    suspect.saved >= min_saving and every witness in suspect.copies { guide != witness }
+    suspect.trial.saved >= min_saving and every witness in suspect.copies { guide != witness }
   }
 
   copy_count = draft.copies().size
@@ -164,29 +165,28 @@ fn find_suspects(
 
     if may_hold_root { continue }
 
-    var trial = try_two_sources(edit draft, piece, min_saving) else continue
-    if trial.saved() < min_saving { continue }
+    var trial = try_two_sources(edit draft, piece, draft.side(piece), min_saving) else continue
     strays = find_strays(edit draft, trial, copies, collation)
     if not strays.is_empty() {
       copies.retain(witness => not strays.has(witness))
-      if copies.is_empty() { continue }
-      trial.retain(bit => has_wording(collation.places[draft.packing.places[bit]], copies))
+      wordings = draft.side_without(piece, Set.of(strays)) else continue
+      trial = try_two_sources(edit draft, piece, wordings, min_saving) else continue
     }
 
-    saved = trial.saved()
     unexplained = trial.left() + if copies is [lone] { draft.own_wordings(lone) } else { 0 }
-    if saved >= min_saving and unexplained <= saved * max_unexplained_per_saved {
-      suspects.push(Suspect { trial, copies, strays, saved, unexplained })
+    if unexplained <= trial.saved * max_unexplained_per_saved {
+      suspects.push(Suspect { trial, copies, strays, unexplained })
     }
   }
 
   suspects
 }
 
-// Starts from the piece's present site, which is its best single one, and then replaces each of the
-// two sources in turn for as long as that helps.
-fn try_two_sources(edit draft: Draft, piece: End, min_saving: Int) -> Trial? {
-  wordings = copy draft.side(piece)
+// Starts from the best single site for a piece with these wordings, and then replaces each of the
+// two sources in turn for as long as that helps. Returns none if that saves too little.
+fn try_two_sources(edit draft: Draft, piece: End, wordings: Row, min_saving: Int) -> Trial? {
+  claim if result is some(trial) { trial.saved >= min_saving }
+
   var sites = List<Mask>(), ends = List<End>(), lengths = List<Size>()
   draft.each_site(piece, (packing, end, near, far) => {
     sites.push(packing.misfits(wordings, near, far))
@@ -194,8 +194,10 @@ fn try_two_sources(edit draft: Draft, piece: End, min_saving: Int) -> Trial? {
     lengths.push(packing.count_clashes(near, far))
   })
 
-  var first = 0, second = 0, left = packed.count(sites[0])
-  if left < min_saving { return none }
+  single = sites.find_min_by(site => packed.count(site)) else panic("there's a site")
+  cost = packed.count(sites[single])
+  var first = single, second = single, left = cost
+  if cost < min_saving { return none }
   loop {
     best = sites.find_min_by(site => count_common(site, sites[second])) else panic("there's a site")
     fewer = count_common(sites[best], sites[second])
@@ -203,15 +205,17 @@ fn try_two_sources(edit draft: Draft, piece: End, min_saving: Int) -> Trial? {
     (first, second, left) = (second, best, fewer)
   }
 
+  if cost - left < min_saving { return none }
   for i, end in ends { lengths[i] += draft.own_wordings(end) }
   lengths[0] += draft.own_wordings(draft.present_site(piece).1)
   Trial {
     piece,
-    misfits: sites[0],
+    saved: cost - left,
+    misfits: sites[single],
     sources: [sites[first], sites[second]],
     source_sites: [ends[first], ends[second]],
     span: [first, second].sum(i => packed.count(sites[i]) - left + lengths[i]),
-    site_length: lengths[0],
+    site_length: lengths[single],
   }
 }
 
@@ -245,18 +249,6 @@ fn find_strays(
 
 // Counts the places that fit neither source.
 fn Trial.left(self) -> Size { count_common(@sources[0], @sources[1]) }
-
-fn Trial.saved(self) -> Int { packed.count(@misfits) - @left() }
-
-// Keeps just some of the packed places.
-fn Trial.retain(edit self, keep: fn(Size) -> Bool) {
-  packed.retain(edit @misfits, keep)
-  for edit misfits in @sources { packed.retain(edit misfits, keep) }
-}
-
-fn has_wording(place: Place, group: [Size]) -> Bool {
-  group.any(member => place.readings[member] is not none)
-}
 
 // How often changes coincide on the tree as a whole.
 type Background {
@@ -304,22 +296,22 @@ fn Background.rate_without(self, suspect: Suspect) -> F64 {
 fn Suspect.is_chance(self, rate: F64, collation: Collation) -> Bool {
   // Any of the suspect's changes may happen to match any change from one source to the other. So
   // may those just beside it, which would look the same.
-  changes = F64(@saved + @unexplained) + F64(@trial.site_length) / 2.0
+  changes = F64(@trial.saved + @unexplained) + F64(@trial.site_length) / 2.0
   expected = changes * F64(@trial.span) * rate
-  if F64(@saved) <= expected { return true }
+  if F64(@trial.saved) <= expected { return true }
 
   // This is Poisson's chance of so many matches, times the number of tries. Every pair of copies
   // was tried, but close relatives give much the same answer.
   tries = F64(collation.names.size).pow(1.5)
   var log_chance = tries.ln() - expected
-  for k in 1..=@saved { log_chance += (expected / F64(k)).ln() }
+  for k in 1..=@trial.saved { log_chance += (expected / F64(k)).ln() }
   log_chance > max_chance.ln()
 }
 
 fn describe(suspect: Suspect, suspects: [Suspect], draft: Draft, collation: Collation) -> Mixture {
   proved require collation.is_numbered()
 
-  claim result.changes_saved == suspect.saved and suspect.is_named(result.copies, collation)
+  claim result.changes_saved == suspect.trial.saved and suspect.is_named(result.copies, collation)
   claim every source in result.sources { is_true_of(source, result.copies, collation) }
 
   var sources = suspect.evidence().map(bits => describe_source(bits, suspect, draft, collation))
@@ -332,7 +324,7 @@ fn describe(suspect: Suspect, suspects: [Suspect], draft: Draft, collation: Coll
   Mixture {
     copies: suspect.names(collation),
     sources: [sources[0], sources[1]],
-    changes_saved: suspect.saved,
+    changes_saved: suspect.trial.saved,
     rivals,
   }
 }
@@ -357,9 +349,12 @@ fn Suspect.evidence(self) -> List<List<Size>> {
 }
 
 fn Suspect.is_rival_of(self, other: Suspect) -> Bool {
-  if @saved < other.saved or Set.of(@copies).has_any(Set.of(other.copies)) { return false }
+  if @trial.saved < other.trial.saved or Set.of(@copies).has_any(Set.of(other.copies)) {
+    return false
+  }
+
   disputed = Set.of(other.evidence().flat_map(bits => copy bits))
-  @evidence().all(bits => bits.count(bit => disputed.has(bit)) >= other.saved)
+  @evidence().all(bits => bits.count(bit => disputed.has(bit)) >= other.trial.saved)
 }
 
 // The nearest copy has the most of the evidence, and then the most else in common with the suspect.

@@ -171,14 +171,6 @@ pub fn members(mask: [Bits]) -> List<Size> {
   bits
 }
 
-pub fn retain(edit mask: [Bits], keep: fn(Size) -> Bool) {
-  for bit in members(mask) {
-    if not keep(bit) {
-      mask[bit / block_size][bit % block_size / 64] &= ~(u64(1) << (bit % 64))
-    }
-  }
-}
-
 inline fn overlap(a: [Bits], b: [Bits], start: Size, end: Size) -> Bits {
   var found = no_bits
   for i in start..end {

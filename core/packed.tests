@@ -38,9 +38,9 @@ test "attaching costs a change at each place that fits neither end, in every blo
   expect packing.cost_to_attach(piece, near, far, 5) >= 5
 }
 
-test "a mask keeps just the places that it's told to, in every block" {
-  var mask = List.filled(3, all_bits)
-  retain(edit mask, bit => bit % 7 == 3)
+test "a mask has just the places whose bits are set, in every block" {
+  var mask = List.filled(3, no_bits)
+  for bit in 3..768 by 7 { mask[bit / 256][bit / 64 % 4] |= u64(1) << (bit % 64) }
   expect members(mask) == List<Size>.filled_by(110, i => i * 7 + 3) and count(mask) == 110
   for bit in 0..3 * block_size { expect has(mask, bit) == (bit % 7 == 3) }
 }
