@@ -127,6 +127,20 @@ test "a blank copy doesn't get a copy with too many changes of its own flagged" 
   }
 }
 
+test "blank copies don't make a coincidence look like a mixture" {
+  unrelated = witnesses([
+    "O 1111?0010?1000?1?1?11000",
+    "P 1001101?0000?0111?010010",
+    "Q 0001??1001001101?1100?1?",
+    "R 0100110001111001?010011?",
+    "S ??1?110101?11?1010?00101",
+  ])
+
+  blanks = ["x", "y", "z"].map(name => Witness { name, wording: List<Text?>.filled(24, none) })
+  expect flagged(unrelated) == []
+  expect flagged(unrelated + blanks) == []
+}
+
 test "a fragment of one source doesn't fill a mixed group's gap with evidence" {
   copies =
     with_two_lines(["X ?aaaa--bbb------m-", "Y ?aaaa--bbb------my", "scrap aa????????????????"])
