@@ -50,3 +50,26 @@ test "a copy with only gaps has no branch, fits everywhere, and is in no mixture
     expect not mixture.sources.any(source => source.nearest_copy == "blank")
   }
 }
+
+test "copies that have gaps wherever the others differ change no mixture" {
+  set_time_limit(120s)
+  var with_mixtures = 0
+  for seed in 0..150 {
+    run = solve(seed, damaged_family(seed, 4 + seed % 9, 100), attempts: 1)
+    var copies = copy run.witnesses, rng = random.stream(seed, 3)
+    for number in 0..rng.between(1, 8) {
+      legible = rng.below(2) * rng.below(100)
+      wording = List<Text?>.filled_by(100, at => {
+        if at < legible and run.tree.wordings_at(at) is [text] { some(copy text) } else { none }
+      })
+
+      copies.push(Witness { name: "{number} faded", wording })
+    }
+
+    found = reconstruct(copies, run.options)
+    expect found.mixtures == run.found.mixtures
+    with_mixtures += Int(found.mixtures != [])
+  }
+
+  expect with_mixtures >= 20
+}
