@@ -24,6 +24,7 @@
 - A tree with no root is listed from its middle.
 - In a tie, an ancestor keeps the wording of the version listed above it if it can, and otherwise takes the commonest, and then the first in text order.
 - A copy that has only gaps is accepted, and fits every version.
+- A copy that has gaps wherever the others differ changes no mixture, and isn't counted among the copies in the rules for mixtures. If it's the original or the outsider, mixtures are sought as if there were no root. Any other fragment counts as one copy.
 - A version's wording has a gap only where every copy has one.
 - A conflict is a place with more changes than it has wordings, less one.
 - Copies that descend from one mixed ancestor are flagged together. Without a root, such a group is at most half of the copies.

@@ -189,7 +189,7 @@ fn find_shape(collation: Collation, options: Options) -> (Shape, List<Mixture>) 
 
   if collation.names.size == 1 { return (Shape { parents: [0], homes: [0] }, []) }
   draft = search(pack(collation), options.attempts, options.seed)
-  full = draft.shape()
+  full = draft.with_silent_copies().shape()
   shape = match (options.origin, guide) {
     (:original(_), some(original)) =>
       collapse(full.hung_from(full.homes[original]), collation.places)

@@ -134,6 +134,17 @@ pub fn Collation.find_guide(self, name: Str) -> Size fails Problem {
   witness
 }
 
+// A silent copy has a gap at every place where the others differ, so it shows nothing of the tree.
+// If they never differ, no copy counts as silent.
+pub fn Collation.silent_copies(self) -> Set<Size> {
+  var silent = Set.of(List<Size>.filled_by(@names.size, witness => witness))
+  for place in @places {
+    if place.wordings.size > 1 { silent.retain(witness => place.readings[witness] is none) }
+  }
+
+  if silent.size == @names.size { Set() } else { silent }
+}
+
 fn number_wordings(column: [Text?]) -> Place {
   claim result.is_numbered(column.size)
   claim every number in 0..column.size { result.reads(number, column[number]) }

@@ -48,6 +48,15 @@ pub fn Draft.add(edit self, witness: Size) {
   _ = @move_if_cheaper(witness)
 }
 
+// Returns the whole tree, with the copies that the search left out. They fit anywhere.
+pub fn Draft.with_silent_copies(self) -> Draft {
+  claim result.packing.rows.size == @packing.rows.size
+
+  var whole = copy self
+  for witness in @packing.silent { whole.add(witness) }
+  whole
+}
+
 // Makes one round of moves, and says whether any of them saved a change.
 pub fn Draft.rearrange(edit self) -> Bool {
   var has_improved = false

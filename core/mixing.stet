@@ -105,6 +105,7 @@ pub fn find_mixtures(
 
   claim every mixture in result { is_fair(mixture, collation, guide, min_saving) }
 
+  family_size = tree.copies().size
   var draft = tree, mixtures = List<Mixture>(), set_aside = List<(Suspect, Mixture)>()
   loop {
     invariant every mixture in mixtures { is_fair(mixture, collation, guide, min_saving) }
@@ -112,12 +113,12 @@ pub fn find_mixtures(
 
     background = measure_background(draft, collation)
     suspects = find_suspects(edit draft, collation, guide, min_saving)
-    suspect = suspects.min_by(it => it.rank(background, collation)) else break
+    suspect = suspects.min_by(it => it.rank(background, family_size)) else break
     set_aside.push((suspect, describe(suspect, suspects, draft, collation)))
     rate = background.rate_without(suspect)
-    if not suspect.is_chance(rate, collation) {
+    if not suspect.is_chance(rate, family_size) {
       for (other, mixture) in replace(edit set_aside, []) {
-        if not other.is_chance(rate, collation) { mixtures.push(mixture) }
+        if not other.is_chance(rate, family_size) { mixtures.push(mixture) }
       }
     }
 
@@ -134,8 +135,13 @@ pub fn find_mixtures(
 
 // The lowest is the best. Where a copy and its source would save as much, the one that's left with
 // fewer changes of its own is more likely the mixture.
-fn Suspect.rank(self, background: Background, collation: Collation) -> (Bool, Int, Size, Size) {
-  (@is_chance(background.rate_without(self), collation), -@trial.saved, @unexplained, @copies.size)
+fn Suspect.rank(self, background: Background, family_size: Size) -> (Bool, Int, Size, Size) {
+  (
+    @is_chance(background.rate_without(self), family_size),
+    -@trial.saved,
+    @unexplained,
+    @copies.size,
+  )
 }
 
 fn Suspect.piece_size(self) -> Size { @copies.size + @strays.size }
@@ -150,20 +156,16 @@ fn find_suspects(
     suspect.trial.saved >= min_saving and every witness in suspect.copies { guide != witness }
   }
 
-  copy_count = draft.copies().size
+  all_copies = draft.copies()
+  has_root = all_copies.any(witness => guide == witness)
   var suspects = List<Suspect>()
   for piece in draft.ends() {
     if not draft.can_move(piece) { continue }
 
     // What descends from the piece mustn't include the root. Without one, it's the smaller side.
     var copies = draft.copies_in(piece)
-    may_hold_root = if guide is some(witness) {
-      copies.has(witness)
-    } else {
-      copies.size * 2 > copy_count
-    }
-
-    if may_hold_root { continue }
+    if guide is some(witness) and copies.has(witness) { continue }
+    if not has_root and copies.size * 2 > all_copies.size { continue }
 
     var trial = try_two_sources(edit draft, piece, draft.side(piece), min_saving) else continue
     strays = find_strays(edit draft, trial, copies, collation)
@@ -293,7 +295,7 @@ fn Background.rate_without(self, suspect: Suspect) -> F64 {
 }
 
 // Says whether coincidence could have saved as many changes, if two changes match at this rate.
-fn Suspect.is_chance(self, rate: F64, collation: Collation) -> Bool {
+fn Suspect.is_chance(self, rate: F64, family_size: Size) -> Bool {
   // Any of the suspect's changes may happen to match any change from one source to the other. So
   // may those just beside it, which would look the same.
   changes = F64(@trial.saved + @unexplained) + F64(@trial.site_length) / 2.0
@@ -302,7 +304,7 @@ fn Suspect.is_chance(self, rate: F64, collation: Collation) -> Bool {
 
   // This is Poisson's chance of so many matches, times the number of tries. Every pair of copies
   // was tried, but close relatives give much the same answer.
-  tries = F64(collation.names.size).pow(1.5)
+  tries = F64(family_size).pow(1.5)
   var log_chance = tries.ln() - expected
   for k in 1..=@trial.saved { log_chance += (expected / F64(k)).ln() }
   log_chance > max_chance.ln()

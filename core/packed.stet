@@ -28,6 +28,8 @@ pub data Packing {
   rows: List<Row>,
   // For each copy, the number of variations that no other copy has.
   own_wordings: List<Size>,
+  // The copies that have gaps wherever the others differ. At least two don't, if any does.
+  silent: Set<Size>,
 }
 
 pub fn pack(collation: Collation) -> Packing {
@@ -65,7 +67,14 @@ pub fn pack(collation: Collation) -> Packing {
     }
   }
 
-  Packing { shared: places.map(at => shared[at]), places, widths, rows, own_wordings }
+  Packing {
+    shared: places.map(at => shared[at]),
+    places,
+    widths,
+    rows,
+    own_wordings,
+    silent: collation.silent_copies(),
+  }
 }
 
 // Counts the wordings that several copies have. Being the commonest, they have the lowest numbers.

@@ -1,6 +1,6 @@
 // Tries the rule that a gap is never taken for wording.
 import random
-import stemma { Witness, reconstruct }
+import stemma { Options, Origin, Witness, reconstruct }
 import ./drawn { Solved, damaged_family, solve, solved }
 
 test "gaps that some copies share change nothing" (seed: u32, has_gap: [Bool; 9]) {
@@ -72,4 +72,13 @@ test "copies that have gaps wherever the others differ change no mixture" {
   }
 
   expect with_mixtures >= 20
+}
+
+test "an original or an outsider that shows nothing changes no mixture" (seed: u32) {
+  var copies = damaged_family(seed, 4 + Int(seed % 9), 100)
+  copies.push(Witness { name: "cover", wording: List<Text?>.filled(100, none) })
+  for edit witness in copies { witness.wording.push("title") }
+  origin = each(Origin.original("cover"), Origin.outsider("cover"))
+  expect reconstruct(copies, Options { origin, attempts: 1 }).mixtures
+    == reconstruct(copies, Options { attempts: 1 }).mixtures
 }
