@@ -61,7 +61,8 @@ test "the report names a mixture's sources and its rivals" {
 }
 
 test "copies of a mixed copy are flagged with it" {
-  expect flagged(with_two_lines(["X aaaa---bbb--------", "Y aaaa---bbb-------y"])) == [["X", "Y"]]
+  copies = with_two_lines(["X aaaa---bbb--------", "Y aaaa---bbb-------y"])
+  expect flagged(copies, Options { ..from_o, seed: each(0..60) }) == [["X", "Y"]]
 }
 
 test "a step on the way from one copy to another isn't a mixture" {
@@ -114,9 +115,7 @@ test "a fragment that fits one source alone is neither flagged nor a rival" {
 test "a fragment of one source isn't named for having some of the evidence" {
   copies = with_two_lines(["X aaaa---bbb-------z", "scrap ???????bb?????????"])
   named = mixtures_by_any_seed(copies).map(found => found.flat_map(it => [it.copies] + it.rivals))
-
-  // The first is a known limit: a fragment that lands between X and its second source hides X.
-  expect named.sorted() == [[["A", "A2"]], [["X"], ["A", "A2"], ["B", "B2"]]]
+  expect named == [[["X"], ["A", "A2"], ["B", "B2"]]]
 }
 
 test "a blank copy doesn't get a copy with too many changes of its own flagged" {
