@@ -90,6 +90,38 @@ pub fn Draft.remove(edit self, piece: End) {
   @refresh()
 }
 
+// Returns a tree that needs no more changes, in which each of these offshoots is joined to the next
+// wherever that's free. It's none if they all have to stay apart.
+pub fn Draft.gathered(self, offshoots: [End]) -> Draft? {
+  var group = try offshoots.first()
+  var draft = copy self, has_joined = false
+  for next in offshoots[1..] {
+    if draft.cost_at(group, next) > draft.present_cost(group) {
+      group = next
+    } else {
+      draft.move(group, next)
+      group = draft.others(draft.across[group]).0  // This side has them both.
+      has_joined = true
+    }
+  }
+
+  if has_joined { draft } else { none }
+}
+
+// The sides that branch off on the way from a piece to one of its sites, in that order.
+pub fn Draft.offshoots(self, piece: End, site: End) -> List<End> {
+  beyond = Set.of(@spread([@across[piece]]))
+  var offshoots = List<End>(), end = site
+  while @across[end] != piece {
+    (a, b) = @others(@across[end])
+    (back, aside) = if beyond.has(a) { (a, b) } else { (b, a) }
+    offshoots.push(@across[aside])
+    end = back
+  }
+
+  offshoots.reversed()
+}
+
 pub fn Draft.copies(self) -> List<Size> { @outward_ends().filter(end => @is_tip(end)) }
 
 pub fn Draft.copies_in(self, piece: End) -> List<Size> {
@@ -178,11 +210,28 @@ fn Draft.move_if_cheaper(edit self, piece: End) -> Bool {
     if cost < least { (best, least) = (site, cost) }
   })
 
-  (left, right) = @present_site(piece)
-  if best == left { return false }
-  @link(left, right)
-  @attach(piece, best)
+  if best == @present_site(piece).0 { return false }
+  @move(piece, best)
   true
+}
+
+// The changes that it would take to have a piece at one of its sites.
+fn Draft.cost_at(edit self, piece: End, site: End) -> Int {
+  wordings = copy @sides[piece]
+  var cost: Int? = none
+  @each_site(piece, (packing, end, near, far) => {
+    if end == site {
+      cost = packing.cost_to_attach(wordings, near, far, Int.max_value())
+    }
+  })
+
+  cost else panic("it's one of the piece's sites")
+}
+
+fn Draft.move(edit self, piece: End, site: End) {
+  (left, right) = @present_site(piece)
+  @link(left, right)
+  @attach(piece, site)
 }
 
 // Puts the fork that a piece hangs from in the middle of a branch.

@@ -4,6 +4,7 @@
 // freedom to follow either at each place. It's a suspect if that saves more changes than
 // coincidence would. A mixed copy also makes its sources look mixed, so only the best suspect is
 // flagged, and the search goes on without it.
+import arrays
 import ./collation { Collation, Place }
 import ./draft { Draft, End }
 import ./packed { Mask, Row, count_common }
@@ -93,6 +94,24 @@ type Suspect {
   unexplained: Size,
 }
 
+type Rank = (Bool, Int, Size, Size, Size)
+
+// What stays the same while suspects are taken off the tree.
+type Inquiry { guide: Size?, min_saving: Int, family_size: Size }
+
+spec fn Inquiry.allows(self, suspect: Suspect) -> Bool {
+  suspect.trial.saved >= @min_saving and every witness in suspect.copies { @guide != witness }
+}
+
+// The suspects that were found, with the best of them and the tree that it's a piece of.
+type Survey {
+  draft: Draft,
+  background: Background,
+  suspects: List<Suspect>,
+  best: Suspect,
+  rank: Rank,
+}
+
 // `guide` is the original or the outsider, if there is one. The clearest mixture comes first.
 pub fn find_mixtures(
   take tree: Draft,
@@ -105,20 +124,20 @@ pub fn find_mixtures(
 
   claim every mixture in result { is_fair(mixture, collation, guide, min_saving) }
 
-  family_size = tree.copies().size
+  inquiry = Inquiry { guide, min_saving, family_size: tree.copies().size }
   var draft = tree, mixtures = List<Mixture>(), set_aside = List<(Suspect, Mixture)>()
   loop {
     invariant every mixture in mixtures { is_fair(mixture, collation, guide, min_saving) }
     invariant every held in set_aside { is_fair(held.1, collation, guide, min_saving) }
 
-    background = measure_background(draft, collation)
-    suspects = find_suspects(edit draft, collation, guide, min_saving)
-    suspect = suspects.min_by(it => it.rank(background, family_size)) else break
+    found = survey_with_ties(draft, inquiry, collation) else break
+    Survey { draft: surveyed, background, suspects, best: suspect, rank: _ } = take found
+    draft = surveyed
     set_aside.push((suspect, describe(suspect, suspects, draft, collation)))
     rate = background.rate_without(suspect)
-    if not suspect.is_chance(rate, family_size) {
+    if not suspect.is_chance(rate, inquiry.family_size) {
       for (other, mixture) in replace(edit set_aside, []) {
-        if not other.is_chance(rate, family_size) { mixtures.push(mixture) }
+        if not other.is_chance(rate, inquiry.family_size) { mixtures.push(mixture) }
       }
     }
 
@@ -133,14 +152,48 @@ pub fn find_mixtures(
   mixtures.sorted_by(mixture => -mixture.changes_saved)
 }
 
+// A mixed copy's sources look mixed too, so the true mixture may lie between the best suspect and
+// its sources. But copies that come from one version there can branch off one by one at no more
+// cost, and then they aren't a piece. So this also surveys a tree on which they hang together.
+fn survey_with_ties(take draft: Draft, inquiry: Inquiry, collation: Collation) -> Survey? {
+  claim if result is some(found) { inquiry.allows(found.best) }
+
+  var found = try survey(draft, inquiry, collation)
+  gathered = found.draft.gathered(found.offshoots()) else return found
+  var other = survey(gathered, inquiry, collation) else return found
+  if other.rank < found.rank { swap(edit found, edit other) }
+  found.suspects.extend(other.suspects)
+  found
+}
+
+// The sides that branch off between the best suspect and its farther source.
+fn Survey.offshoots(self) -> List<End> {
+  trial = @best.trial
+  [a, b] = arrays.map(trial.source_sites, site => @draft.offshoots(trial.piece, site))
+  if a.size > b.size { a } else { b }
+}
+
+// Returns none if the tree has no suspect.
+fn survey(take tree: Draft, inquiry: Inquiry, collation: Collation) -> Survey? {
+  claim if result is some(found) { inquiry.allows(found.best) }
+
+  var draft = tree
+  background = measure_background(draft, collation)
+  suspects = find_suspects(edit draft, collation, inquiry.guide, inquiry.min_saving)
+  best = copy try suspects.min_by(it => it.rank(background, inquiry.family_size))
+  Survey { rank: best.rank(background, inquiry.family_size), draft, background, suspects, best }
+}
+
 // The lowest is the best. Where a copy and its source would save as much, the one that's left with
-// fewer changes of its own is more likely the mixture.
-fn Suspect.rank(self, background: Background, family_size: Size) -> (Bool, Int, Size, Size) {
+// fewer changes of its own is more likely the mixture. A piece without strays comes first, since
+// they may belong with one of its rivals.
+fn Suspect.rank(self, background: Background, family_size: Size) -> Rank {
   (
     @is_chance(background.rate_without(self), family_size),
     -@trial.saved,
     @unexplained,
     @copies.size,
+    @strays.size,
   )
 }
 

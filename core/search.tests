@@ -51,3 +51,18 @@ test "more attempts never do worse, and sometimes do better" {
 
   expect savings.all(saving => saving >= 0) and savings.sum() > 0
 }
+
+test "gathering the offshoots on any way loses no copy, and costs no change" (seed: u32) {
+  var draft = search(pack(collate(noise(seed, 9, 5, 2))), 1, seed)
+  for piece in draft.ends().filter(end => draft.can_move(end)) {
+    var sites = List<Size>()
+    draft.each_site(piece, (_, site, _, _) => sites.push(site))
+    for site in sites {
+      offshoots = draft.offshoots(piece, site)
+      all = draft.copies().sorted()
+      expect ([piece, site] + offshoots).flat_map(end => draft.copies_in(end)).sorted() == all
+      gathered = draft.gathered(offshoots) else continue
+      expect gathered.copies().sorted() == all and gathered.cost() <= draft.cost()
+    }
+  }
+}
