@@ -118,6 +118,17 @@ test "a fragment of one source isn't named for having some of the evidence" {
   expect named == [[["X"], ["A", "A2"], ["B", "B2"]]]
 }
 
+test "fragments of the sources don't hide a mixed copy by standing between them" {
+  copies = with_two_lines([
+    "X aaaa---bbb--------",
+    "of_A a???????-?????????",
+    "of_B ???????b??????????",
+    "of_O ?-???????-????????",
+  ])
+
+  expect flagged(copies, Options { ..from_o, seed: each(0..60) }) == [["X"]]
+}
+
 test "a blank copy doesn't get a copy with too many changes of its own flagged" {
   copies = with_own_changes(13)
   blank = Witness { name: "blank", wording: List<Text?>.filled(31, none) }
