@@ -53,3 +53,17 @@ fn expect_each_kindred_named(seed: Int, whole: [Witness], scraps: [Witness]) {
 test "each kindred that could be the mixture is named, with all of its copies" (seed: u32) {
   expect_each_kindred_named(seed, four_kindreds(seed), [])
 }
+
+test "fragments of those copies hide none of the kindreds" {
+  set_time_limit(120s)
+  seed = each(0..500)
+  whole = four_kindreds(seed)
+  var rng = random.stream(seed, 1)
+  scraps = List.filled_by(each(2, 6), number => {
+    source = whole[rng.below(whole.size)]
+    wording = source.wording.map(text => if rng.chance(0.3) { copy text } else { none })
+    Witness { name: "scrap {number}", wording }
+  })
+
+  expect_each_kindred_named(seed, whole, scraps)
+}
