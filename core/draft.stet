@@ -90,6 +90,24 @@ pub fn Draft.remove(edit self, piece: End) {
   @refresh()
 }
 
+// Moves a copy beside the first of some others that it agrees with, and can join at no cost. Says
+// whether there was one.
+pub fn Draft.move_beside_any(edit self, witness: Size, others: [Size]) -> Bool {
+  cost = @present_cost(witness)
+  (left, right) = @present_site(witness)
+  var free = Set.of([left, right])
+  @each_site(witness, (packing, site, near, far) => {
+    if packing.cost_to_attach(packing.rows[witness], near, far, cost + 1) <= cost { free.add(site) }
+  })
+
+  host = others.first_where(other => {
+    free.has(other) and @packing.count_clashes(@sides[witness], @sides[other]) == 0
+  }) else return false
+
+  if host != left and host != right { @move(witness, host) }
+  true
+}
+
 // Returns a tree that needs no more changes, in which each of these offshoots is joined to the next
 // wherever that's free. It's none if they all have to stay apart.
 pub fn Draft.gathered(self, offshoots: [End]) -> Draft? {

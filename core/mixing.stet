@@ -97,7 +97,7 @@ type Suspect {
 type Rank = (Bool, Int, Size, Size, Size)
 
 // What stays the same while suspects are taken off the tree.
-type Inquiry { guide: Size?, min_saving: Int, family_size: Size }
+type Inquiry { guide: Size?, min_saving: Int, family_size: Size, fragments: Set<Size> }
 
 spec fn Inquiry.allows(self, suspect: Suspect) -> Bool {
   suspect.trial.saved >= @min_saving and every witness in suspect.copies { @guide != witness }
@@ -124,8 +124,9 @@ pub fn find_mixtures(
 
   claim every mixture in result { is_fair(mixture, collation, guide, min_saving) }
 
-  inquiry = Inquiry { guide, min_saving, family_size: tree.copies().size }
   var draft = tree, mixtures = List<Mixture>(), set_aside = List<(Suspect, Mixture)>()
+  fragments = settle_fragments(edit draft, collation)
+  inquiry = Inquiry { guide, min_saving, family_size: draft.copies().size, fragments }
   loop {
     invariant every mixture in mixtures { is_fair(mixture, collation, guide, min_saving) }
     invariant every held in set_aside { is_fair(held.1, collation, guide, min_saving) }
@@ -150,6 +151,24 @@ pub fn find_mixtures(
   }
 
   mixtures.sorted_by(mixture => -mixture.changes_saved)
+}
+
+// A fragment may fit partway along a branch, only because of its gaps. There it would pass for a
+// version between two lines, which a mixed copy could come from. So each fragment is put beside the
+// fullest copy that it agrees with. Returns those fragments.
+fn settle_fragments(edit draft: Draft, collation: Collation) -> Set<Size> {
+  gaps = List.filled_by(collation.names.size, witness => {
+    draft.packing.places.count(at => collation.places[at].readings[witness] is none)
+  })
+
+  fullest_first = draft.copies().sorted_by(witness => (gaps[witness], witness))
+  var fragments = Set<Size>()
+  for witness in fullest_first {
+    fuller = fullest_first.filter(other => gaps[other] < gaps[witness])
+    if not fuller.is_empty() and draft.move_beside_any(witness, fuller) { fragments.add(witness) }
+  }
+
+  fragments
 }
 
 // A mixed copy's sources look mixed too, so the true mixture may lie between the best suspect and
@@ -179,7 +198,7 @@ fn survey(take tree: Draft, inquiry: Inquiry, collation: Collation) -> Survey? {
 
   var draft = tree
   background = measure_background(draft, collation)
-  suspects = find_suspects(edit draft, collation, inquiry.guide, inquiry.min_saving)
+  suspects = find_suspects(edit draft, inquiry, collation)
   best = copy try suspects.min_by(it => it.rank(background, inquiry.family_size))
   Survey { rank: best.rank(background, inquiry.family_size), draft, background, suspects, best }
 }
@@ -199,26 +218,23 @@ fn Suspect.rank(self, background: Background, family_size: Size) -> Rank {
 
 fn Suspect.piece_size(self) -> Size { @copies.size + @strays.size }
 
-fn find_suspects(
-  edit draft: Draft,
-  collation: Collation,
-  guide: Size?,
-  min_saving: Int,
-) -> List<Suspect> {
-  claim every suspect in result {
-    suspect.trial.saved >= min_saving and every witness in suspect.copies { guide != witness }
-  }
+fn find_suspects(edit draft: Draft, inquiry: Inquiry, collation: Collation) -> List<Suspect> {
+  claim every suspect in result { inquiry.allows(suspect) }
 
+  Inquiry { guide, min_saving, fragments, .. } = inquiry
+
+  // What descends from a piece mustn't include the root. Without one, it's the smaller side.
   all_copies = draft.copies()
   has_root = all_copies.any(witness => guide == witness)
+  max_copies = if has_root { all_copies.size } else { all_copies.size / 2 }
   var suspects = List<Suspect>()
   for piece in draft.ends() {
     if not draft.can_move(piece) { continue }
-
-    // What descends from the piece mustn't include the root. Without one, it's the smaller side.
     var copies = draft.copies_in(piece)
     if guide is some(witness) and copies.has(witness) { continue }
-    if not has_root and copies.size * 2 > all_copies.size { continue }
+
+    // Its fragments aren't counted yet, since they may turn out to be strays.
+    if copies.count(witness => not fragments.has(witness)) > max_copies { continue }
 
     var trial = try_two_sources(edit draft, piece, draft.side(piece), min_saving) else continue
     strays = find_strays(edit draft, trial, copies, collation)
@@ -229,7 +245,7 @@ fn find_suspects(
     }
 
     unexplained = trial.left() + if copies is [lone] { draft.own_wordings(lone) } else { 0 }
-    if unexplained <= trial.saved * max_unexplained_per_saved {
+    if copies.size <= max_copies and unexplained <= trial.saved * max_unexplained_per_saved {
       suspects.push(Suspect { trial, copies, strays, unexplained })
     }
   }
