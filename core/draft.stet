@@ -109,21 +109,21 @@ pub fn Draft.move_beside_any(edit self, witness: Size, others: [Size]) -> Bool {
 }
 
 // Returns a tree that needs no more changes, in which each of these offshoots is joined to the next
-// wherever that's free. It's none if they all have to stay apart.
-pub fn Draft.gathered(self, offshoots: [End]) -> Draft? {
+// wherever that's free, and the piece that each join makes. It's none if they all stay apart.
+pub fn Draft.gathered(self, offshoots: [End]) -> (Draft, List<End>)? {
   var group = try offshoots.first()
-  var draft = copy self, has_joined = false
+  var draft = copy self, groups = List<End>()
   for next in offshoots[1..] {
     if draft.cost_at(group, next) > draft.present_cost(group) {
       group = next
     } else {
       draft.move(group, next)
       group = draft.others(draft.across[group]).0  // This side has them both.
-      has_joined = true
+      groups.push(group)
     }
   }
 
-  if has_joined { draft } else { none }
+  if groups.is_empty() { none } else { (draft, groups) }
 }
 
 // The sides that branch off on the way from a piece to one of its sites, in that order.

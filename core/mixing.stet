@@ -173,13 +173,15 @@ fn settle_fragments(edit draft: Draft, collation: Collation) -> Set<Size> {
 
 // A mixed copy's sources look mixed too, so the true mixture may lie between the best suspect and
 // its sources. But copies that come from one version there can branch off one by one at no more
-// cost, and then they aren't a piece. So this also surveys a tree on which they hang together.
+// cost, and then they aren't a piece. So they're also tried on a tree where they hang together.
 fn survey_with_ties(take draft: Draft, inquiry: Inquiry, collation: Collation) -> Survey? {
   claim if result is some(found) { inquiry.allows(found.best) }
 
-  var found = try survey(draft, inquiry, collation)
-  gathered = found.draft.gathered(found.offshoots()) else return found
-  var other = survey(gathered, inquiry, collation) else return found
+  pieces = draft.ends()
+  var found = try survey(draft, pieces, inquiry, collation)
+  offshoots = found.offshoots()
+  (gathered, groups) = found.draft.gathered(offshoots) else return found
+  var other = survey(gathered, offshoots + groups, inquiry, collation) else return found
   if other.rank < found.rank { swap(edit found, edit other) }
   found.suspects.extend(other.suspects)
   found
@@ -192,13 +194,13 @@ fn Survey.offshoots(self) -> List<End> {
   if a.size > b.size { a } else { b }
 }
 
-// Returns none if the tree has no suspect.
-fn survey(take tree: Draft, inquiry: Inquiry, collation: Collation) -> Survey? {
+// Returns none if none of these pieces is a suspect.
+fn survey(take tree: Draft, pieces: [End], inquiry: Inquiry, collation: Collation) -> Survey? {
   claim if result is some(found) { inquiry.allows(found.best) }
 
   var draft = tree
   background = measure_background(draft, collation)
-  suspects = find_suspects(edit draft, inquiry, collation)
+  suspects = find_suspects(edit draft, pieces, inquiry, collation)
   best = copy try suspects.min_by(it => it.rank(background, inquiry.family_size))
   Survey { rank: best.rank(background, inquiry.family_size), draft, background, suspects, best }
 }
@@ -218,7 +220,12 @@ fn Suspect.rank(self, background: Background, family_size: Size) -> Rank {
 
 fn Suspect.piece_size(self) -> Size { @copies.size + @strays.size }
 
-fn find_suspects(edit draft: Draft, inquiry: Inquiry, collation: Collation) -> List<Suspect> {
+fn find_suspects(
+  edit draft: Draft,
+  pieces: [End],
+  inquiry: Inquiry,
+  collation: Collation,
+) -> List<Suspect> {
   claim every suspect in result { inquiry.allows(suspect) }
 
   Inquiry { guide, min_saving, fragments, .. } = inquiry
@@ -228,7 +235,7 @@ fn find_suspects(edit draft: Draft, inquiry: Inquiry, collation: Collation) -> L
   has_root = all_copies.any(witness => guide == witness)
   max_copies = if has_root { all_copies.size } else { all_copies.size / 2 }
   var suspects = List<Suspect>()
-  for piece in draft.ends() {
+  for piece in pieces {
     if not draft.can_move(piece) { continue }
     var copies = draft.copies_in(piece)
     if guide is some(witness) and copies.has(witness) { continue }

@@ -61,8 +61,13 @@ test "gathering the offshoots on any way loses no copy, and costs no change" (se
       offshoots = draft.offshoots(piece, site)
       all = draft.copies().sorted()
       expect ([piece, site] + offshoots).flat_map(end => draft.copies_in(end)).sorted() == all
-      gathered = draft.gathered(offshoots) else continue
+      (gathered, groups) = draft.gathered(offshoots) else continue
       expect gathered.copies().sorted() == all and gathered.cost() <= draft.cost()
+      for group in groups {
+        members = gathered.copies_in(group)
+        parts = offshoots.map(end => draft.copies_in(end)).filter(part => members.has(part[0]))
+        expect parts.size >= 2 and parts.flat_map(part => copy part).sorted() == members.sorted()
+      }
     }
   }
 }
