@@ -267,6 +267,12 @@ test "in messy families, most mixed copies are found, and few others are flagged
   expect found >= 27 and wrong <= 2
 }
 
+test "mixed copies that hide each other are found by setting some aside" {
+  // On these seeds, at most one is found if no suspect may be set aside.
+  groups = flagged(with_mixtures(each(1, 2, 4, 12), 8), Options { attempts: 1 })
+  expect groups.sum(names => names.count(name => name.starts_with("mixed"))) >= 7
+}
+
 test "copies that are pure noise are seldom flagged" {
   alarms =
     List.filled_by(40, seed => flagged(noise(seed, 5 + seed % 8, 30, 3), Options { attempts: 2 }))
