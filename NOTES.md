@@ -1,7 +1,9 @@
 # Notes
 
 ## Open questions about the spec
-- **Should the search for mixtures also try other trees that are just as good?** Two rules below say that a mixed ancestor's copies are flagged together, and that rivals are named. Today that only holds for copies which hang together on the one tree that the search found. In tests/mixing.tests, "copies of a mixed copy are flagged with it" passes with the default seed, but with about two seeds in three, the innocent A + A2 are flagged with no rival. A fragment can hide a mixed copy in the same way. Mending this would change which copies are flagged in other ties, and take more time, so for now it stands.
+- **Should a copy that nearly settles a conflict be named as a rival?** Today a rival has to save at least as many changes as the flagged copy, and a group has to hang together on a tree that's just as good. So where slips coincide, a source can be flagged with no word of the true mixture, or a group flagged in part. Naming near rivals would miss fewer, and make the lists longer.
+- **Should the report give the wording at a fork where only a fragment stands?** Today it's listed only for a version with no copy, so even a blank copy takes an ancestor out of "Lost ancestors". It's still in `versions`. The report could list it whenever the copies there are all loose.
+- **Should the report escape quotes and line breaks?** Today names and wordings are printed as given, so a line break in one breaks the outline. Escaping would keep the outline, and alter the quoted text.
 
 ## Rules that must always hold
 1. The number of changes that I'm told is exactly the fewest that the returned tree needs.
@@ -27,8 +29,11 @@
 - A copy that has gaps wherever the others differ changes no mixture, and isn't counted among the copies in the rules for mixtures. If it's the original or the outsider, mixtures are sought as if there were no root. Any other fragment counts as one copy.
 - A version's wording has a gap only where every copy has one.
 - A conflict is a place with more changes than it has wordings, less one.
-- Copies that descend from one mixed ancestor are flagged together. Without a root, such a group is at most half of the copies.
+- Copies that descend from one mixed ancestor are flagged together. Without a root, such a group is at most half of the copies, counting the fragments that are named in it.
+- In the search for mixtures, a fragment goes with the fullest copy that it agrees with and can join at no cost, wherever the returned tree shows it.
+- Where no two copies agree at a place, each is taken to have a change of its own there, but for the first in text order. Those changes count against its being flagged as mixed.
 - A fragment isn't named in a mixed group, or in a rival one, if it has gaps wherever the group departs from one of its sources and fits that source just as well. Nor is its wording counted as the group's evidence.
+- A source's nearest copy is never one that was suspected earlier in the search, whether or not that one was flagged.
 - The original and the outsider are never flagged as mixed.
 - If other copies would settle the same conflict as well, one is flagged and the others are named as its rivals.
 - A blend of a copy and its own direct source looks like a step between them, and isn't flagged.

@@ -66,9 +66,10 @@ X: like A at #0 #2 #3 (and a relative of A at #1), but like B at #7 #8 #9
 ## What to expect
 - The search moves branches until no single move helps. It returns one tree, and can't promise that no other is better.
 - A mixture is a hint. In made-up families of 10 to 100 copies, with a few hundred places and five or more slips in each copy, nine in ten lone mixtures of two clearly different copies were found. With few places, or with several mixtures among few copies, most are missed. In the families tried that had no mixture, at most 6 in 100 had a copy flagged.
-- A mixed copy's own copies, or a fragment, can hide it. One of its sources may then be flagged in its place, with no rival named. That depends on the `seed`, so try a few before you rely on a mixture.
+- A mixed copy makes its sources look mixed too, so read its `rivals`: any of them may be the true one. Where slips coincide, the true one may not be named at all. That was so for about one flag in 100 in made-up families, and for up to one in ten where the mixed line was nearly half of the family. It can depend on the `seed`, so try a few before you rely on a mixture.
 - A mixed copy stays on the tree and may bend it, so try again without it, as the demo does.
 - On one core, 200 copies of 1,000 places take about 0.3 s, 1,000 copies of 2,000 places 20 s and 250 MB, and 2,000 of those 2 minutes. Large inputs are quicker with fewer `attempts`.
+- A place that differs in every copy, such as a form's date, takes memory by the square of the number of copies. With 1,000 copies, 50 such places take 800 MB. They say nothing about the tree, so leave them out.
 
 ## What's proved, and what's only tested
 The proofs go from the text that you give `reconstruct` to the result that you get, at any size. promises.stet defines their terms. They cover the calls that return: that no call panics or runs forever is only tested.
@@ -78,7 +79,7 @@ The proofs go from the text that you give `reconstruct` to the result that you g
 - The branches form one tree. Each copy is on it once, and no other name is. A version has a gap just where every copy has one.
 - Each branch lists just the places at which its two ends have different wordings, once each, and `change_count` is the total of those lists.
 - The tree has a root exactly when you name an original or an outsider, and the branches lead away from it. An original stands at the root. An outsider that's alone at a tip is one branch from the root, and any other stands at it.
-- Of a source's `places`, those that aren't `inferred` are just the shared ones. The original and the outsider are never flagged, and `changes_saved` is at least your minimum. None of that says that a mixture is found, or that its places and its saving are the right ones.
+- Of a source's `places`, those that aren't `inferred` are just the shared ones. The original and the outsider are never flagged, and `changes_saved` is at least your minimum. None of that says that a mixture is found, or that its nearest copies, places, saving and rivals are the right ones.
 - `reconstruct` fails just for the reasons given above. Which `Problem` it gives is only tested.
 
 **Checked on every call.** Collapsing branches isn't proved. It's proved that a slip there can't give you a result that breaks these two rules, since the call would panic instead:
@@ -91,7 +92,9 @@ The proofs go from the text that you give `reconstruct` to the result that you g
 - Ties are settled as NOTES.md says: an ancestor's wording, which branch is collapsed first, and where a tree with no root is listed from.
 
 **Only tested, on examples and made-up families,** and not on real manuscripts:
-- Shared gaps change nothing else in the result, and a copy with only gaps fits everywhere and is in no mixture.
+- Shared gaps change nothing else in the result, and a copy with only gaps fits everywhere and changes no mixture.
 - The order of the copies doesn't matter, and naming a root doesn't alter the number of changes.
-- The true history is found, and so are the mixed copies, with their sources, places and rivals. Each place is listed once, in rising order.
+- The true history is found, and so are the mixed copies, with their sources, places and rivals. Each place is listed once, in rising order, and there a flagged copy shares its wording with some copy outside its group.
 - The report and `version_of` say what the result holds.
+
+After you change a proof, run slow/import.sh, which proves the package again in a program that imports it.

@@ -10,7 +10,7 @@ import ./draft { Draft, End }
 import ./packed { Mask, Row, count_common }
 
 pub data Source {
-  // The surviving copy that's most like this source.
+  // The surviving copy that's most like this source, leaving out the suspects that came before.
   nearest_copy: Text,
   // The places at which the mixed wording fits this source and not the other, in rising order.
   places: List<Size>,

@@ -28,7 +28,7 @@ pub data Packing {
   rows: List<Row>,
   // For each copy, the number of variations that no other copy has.
   own_wordings: List<Size>,
-  // The copies that have gaps wherever the others differ. At least two don't, if any does.
+  // The copies that have gaps wherever the others differ.
   silent: Set<Size>,
 }
 
