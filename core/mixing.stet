@@ -4,7 +4,6 @@
 // freedom to follow either at each place. It's a suspect if that saves more changes than
 // coincidence would. A mixed copy also makes its sources look mixed, so only the best suspect is
 // flagged, and the search goes on without it.
-import arrays
 import ./collation { Collation, Place }
 import ./draft { Draft, End }
 import ./packed { Mask, Row, count_common }
@@ -190,7 +189,8 @@ fn survey_with_ties(take draft: Draft, inquiry: Inquiry, collation: Collation) -
 // The sides that branch off between the best suspect and its farther source.
 fn Survey.offshoots(self) -> List<End> {
   trial = @best.trial
-  [a, b] = arrays.map(trial.source_sites, site => @draft.offshoots(trial.piece, site))
+  a = @draft.offshoots(trial.piece, trial.source_sites[0])
+  b = @draft.offshoots(trial.piece, trial.source_sites[1])
   if a.size > b.size { a } else { b }
 }
 
