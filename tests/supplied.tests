@@ -1,6 +1,7 @@
 // Tries the rules that tell what was read in a copy from what was worked out for its gaps.
 import stemma { Options, Stemma, reconstruct }
 import ../core/samples { witnesses }
+import ./drawn { Solved, damaged_family, solve, solved }
 
 fn from_o(rows: [Str]) -> Stemma {
   reconstruct(witnesses(rows), Options { origin: :original("O") })
@@ -23,4 +24,75 @@ test "a blank copy neither hides an ancestor's wording nor seems to have it" {
       Z: O, Q, R
 
     """
+}
+
+// Small and messy, or larger and with fragments. Either is rooted in any of the three ways.
+fn with_gaps(seed: Int) -> Solved {
+  if seed % 4 < 3 { return solved(seed) }
+  solve(seed, damaged_family(seed, 8, 60), attempts: 1)
+}
+
+// Looks a place up in the copies that stand at a version, as an editor would.
+fn readings(run: Solved, version: Size, place: Size) -> List<Text> {
+  names = run.found.versions[version].copies
+  run.witnesses.filter_map(it => if names.has(it.name) { copy it.wording[place] } else { none })
+}
+
+// Has a line for each version, which starts with its label.
+fn outline(report: Str) -> List<Text> {
+  drawing = report.split_text("\n\n").get(1) else panic("the outline follows the count")
+  drawing.lines().map(line => copy (line.cut_text("─ ").1 else line))
+}
+
+fn section(report: Str, title: Str) -> List<Text> {
+  rest = report.cut_text("\n{title}:\n").1 else return []
+  expect rest.starts_with("  ")
+  rest.cut_text("\n\n").0.lines().map(line => copy line.trim())
+}
+
+test "a change is marked as in a gap just if it leads to copies that don't have its wording" (
+  seed: u32,
+) {
+  run = with_gaps(seed)
+  lines = outline(run.found.report())
+  for branch in run.found.branches {
+    is_lost = run.found.versions[branch.to].copies.is_empty()
+    expected = branch.changes.map(change => {
+      var text = "#{change.place} \"{change.from}\" → \"{change.to}\""
+      if not is_lost and not readings(run, branch.to, change.place).has(change.to) {
+        text.add(" (in a gap)")
+      }
+
+      if not change.is_certain { text.add(" (or elsewhere)") }
+      text
+    })
+
+    expect lines[branch.to].cut_text(": ").1 == expected.join(", ")
+  }
+}
+
+test "the report words each gap that an ancestor's copies leave, unless every copy has it" (
+  seed: u32,
+) {
+  run = with_gaps(seed)
+  Solved { found, tree, .. } = run
+  report = found.report()
+  var expected = List<Text>()
+  for point, line in outline(report) {
+    version = found.versions[point]
+    if version.copies.is_empty() or not found.branches.any(it => it.from == point) { continue }
+    var gaps = List<Text>()
+    for place in 0..version.wording.size {
+      if not readings(run, point, place).is_empty() { continue }
+      likely = tree.wordings_at(place)
+        .filter(text => tree.allows(place, [point], text))
+        .sorted_by(text => (-run.witnesses.count(it => it.wording[place] == text), text[..]))
+        .map(text => "\"{text}\"")
+      if not likely.is_empty() { gaps.push("#{place} {likely.join(" or ")}") }
+    }
+
+    if not gaps.is_empty() { expected.push("{line.cut(':').0}: {gaps.join(", ")}") }
+  }
+
+  expect section(report, "Likely wording in ancestors' gaps") == expected
 }
