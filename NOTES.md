@@ -2,7 +2,6 @@
 
 ## Open questions about the spec
 - **Should a copy that nearly settles a conflict be named as a rival?** Today a rival has to save at least as many changes as the flagged copy, and a group has to hang together on a tree that's just as good. So where slips coincide, a source can be flagged with no word of the true mixture, or a group flagged in part. Naming near rivals would miss fewer, and make the lists longer.
-- **Should the report give the wording at a fork where only a fragment stands?** Today it's listed only for a version with no copy, so even a blank copy takes an ancestor out of "Lost ancestors". It's still in `versions`. The report could list it whenever the copies there are all loose.
 - **Should the report escape quotes and line breaks?** Today names and wordings are printed as given, so a line break in one breaks the outline. Escaping would keep the outline, and alter the quoted text.
 
 ## Rules that must always hold
@@ -15,6 +14,8 @@
 7. The tree has no root unless I name an original or an outsider.
 8. Wherever I'm told that a mixed copy is like a named copy at a place, both have that wording there in what I supplied. For a group, one member does.
 9. Each of a source's places is reported once, as shared or as inferred, and as inferred only if it isn't shared.
+10. Where the outline shows a change leading to named copies, it's marked `(in a gap)` exactly when none of them has that wording in what I gave.
+11. The report gives the likely wording in every gap that an ancestor's copies leave, unless all my copies have that gap.
 
 ## Other rules
 - A branch is supported, and kept, only if collapsing it would raise the number of changes. A change that could sit on another branch at the same cost isn't enough.

@@ -44,7 +44,7 @@ demo/main.stet is a longer example, with a mixed copy. Build it with `stet build
 
 | The `Stemma` that you get | |
 |-|-|
-| `versions` | The points of the tree, each with its `copies` (none for a lost ancestor), its likely `wording`, and the `doubts` where that was a tie. `version_of(name)` finds a copy's. |
+| `versions` | The points of the tree, each with its `copies` (none for a lost ancestor), its likely `wording`, the `doubts` where that was a tie, and the `supplied` places where it fills those copies' gaps. `version_of(name)` finds a copy's. |
 | `branches` | Each has `from`, `to` and its `changes`. A change that could as well be on another branch isn't `is_certain`. |
 | `root` | A position in `versions`, or none. Without a root, a branch may run either way. |
 | `change_count` | The fewest changes that this tree needs. |
@@ -53,6 +53,21 @@ demo/main.stet is a longer example, with a mixed copy. Build it with `stet build
 | `loose` | The copies, usually fragments, that would fit elsewhere just as well. |
 
 `reconstruct` fails with a `Problem` if there are no copies, two have one name, their lengths differ, or the origin names a copy that's missing or has only gaps.
+
+## Wording in gaps
+A place is **supplied** at a version if copies stand there, all of them have a gap at that place, and the version has wording for it. That wording was worked out from the tree, and can't be read in those copies. A version's `supplied` lists these places in rising order, and a lost ancestor lists none. Here P has a gap at place 1:
+
+```text
+O
+└─ P: #0 "-" → "a", #1 "-" → "b" (in a gap)
+   ├─ Q: #2 "-" → "q"
+   └─ R: #3 "-" → "r"
+
+Likely wording in ancestors' gaps:
+  P: #1 "b"
+```
+- A change is marked `(in a gap)` if its place is supplied at the version that it leads to. The mark says nothing of the wording before the arrow.
+- The section gives the supplied wordings of each version that has a branch below it in the outline, even if the tree has no root. A tie is written `"a" or "b"`.
 
 ## Shared and inferred evidence
 Each of a mixture's two `sources` has the `places` at which the mixed wording fits that source and not the other. The source itself may be lost, so it goes by its `nearest_copy`, the survivor that's most like it.

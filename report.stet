@@ -10,11 +10,19 @@ pub fn Stemma.report(self) -> Text {
   }
 
   @add_outline(edit out)
-  lost = List<Size>.filled_by(@versions.size, i => i).filter(i => @versions[i].copies.is_empty())
+  positions = List<Size>.filled_by(@versions.size, i => i)
+  lost = positions.filter(i => @versions[i].copies.is_empty())
   add_section(
     edit out,
     "Lost ancestors",
-    lost.map(i => "{@label(i)}: {@versions[i].likely_text()}"),
+    lost.map(i => "{@label(i)}: {@versions[i].likely_words().join(", ")}"),
+  )
+  ancestors = Set.of(@branches.map(branch => branch.from))
+  damaged = positions.filter(i => ancestors.has(i) and not @versions[i].supplied.is_empty())
+  add_section(
+    edit out,
+    "Likely wording in ancestors' gaps",
+    damaged.map(i => "{@label(i)}: {@versions[i].supplied_text()}"),
   )
   add_section(edit out, "Places that contradict the tree", @conflicts.map(it => @conflict_text(it)))
   add_section(
@@ -47,7 +55,8 @@ fn Stemma.add_outline(self, edit out: Text) {
   for branch in @branches { last_child[branch.from] = branch.to }
   for branch in @branches {
     is_last = last_child[branch.from] == branch.to
-    changes = branch.changes.map(change => change_text(change)).join(", ")
+    supplied = Set.of(@versions[branch.to].supplied)
+    changes = branch.changes.map(it => change_text(it, supplied.has(it.place))).join(", ")
     out.add(
       "{margins[branch.from]}{if is_last { "└─" } else { "├─" }} {@label(branch.to)}: {changes}\n"
     )
@@ -55,18 +64,25 @@ fn Stemma.add_outline(self, edit out: Text) {
   }
 }
 
-fn change_text(change: Change) -> Text {
+fn change_text(change: Change, is_in_gap: Bool) -> Text {
+  gap = if is_in_gap { " (in a gap)" } else { "" }
   doubt = if change.is_certain { "" } else { " (or elsewhere)" }
-  "#{change.place} \"{change.from}\" → \"{change.to}\"{doubt}"
+  "#{change.place} \"{change.from}\" → \"{change.to}\"{gap}{doubt}"
 }
 
-fn Version.likely_text(self) -> Text {
+// What to print for each place, with all the choices where there's a tie.
+fn Version.likely_words(self) -> List<Text> {
   var words = @wording.map(reading => if reading is some(text) { "\"{text}\"" } else { "?" })
   for doubt in @doubts {
     words[doubt.place] = doubt.wordings.map(text => "\"{text}\"").join(" or ")
   }
 
-  words.join(", ")
+  words
+}
+
+fn Version.supplied_text(self) -> Text {
+  words = @likely_words()
+  @supplied.map(place => "#{place} {words[place]}").join(", ")
 }
 
 fn Stemma.conflict_text(self, conflict: Conflict) -> Text {

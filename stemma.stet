@@ -70,6 +70,9 @@ pub data Version {
   wording: List<Text?>,
   // The places at which that wording was one choice out of a tie.
   doubts: List<Doubt>,
+  // The places at which all of those copies have a gap and `wording` fills it, in rising order. A
+  // lost ancestor has none.
+  supplied: List<Size> = [],
 }
 
 // `wordings` has two or more that need equally few changes, commonest first.
@@ -245,7 +248,7 @@ fn word_versions(shape: Shape, collation: Collation, ties: [Ties]) -> List<Versi
   versions
 }
 
-// Gives every version its wording at one place.
+// Gives every version its wording at one place, and notes where that fills a gap.
 fn word_place(edit versions: [Version], shape: Shape, place: Place, at: Size) {
   proved require shape.is_tree_of(place.readings.size) and versions.size == shape.parents.size
   proved require place.is_numbered(shape.homes.size)
@@ -263,7 +266,9 @@ fn word_place(edit versions: [Version], shape: Shape, place: Place, at: Size) {
     invariant differ_only_at(versions, old versions, at)
     invariant every done in 0..node { versions[done].wording[at] == place.wordings[chosen[done]] }
 
-    versions[node].wording[at] = place.wordings[number]
+    edit version = versions[node]
+    version.wording[at] = place.wordings[number]
+    if known[node] is none and not version.copies.is_empty() { version.supplied.push(at) }
   }
 
   prove every other: [Text?] {

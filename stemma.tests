@@ -118,6 +118,9 @@ test "the report draws the tree, and marks what's in doubt" {
        ├─ A: #1 "a" → "b", #3 "a" → "x" (or elsewhere)
        └─ B: #2 "a" → "b", #3 "a" → "y" (or elsewhere)
 
+    Likely wording in ancestors' gaps:
+      scrap(?): #1 "a", #2 "a", #3 "a" or "x" or "y"
+
     Copies that fit elsewhere too:
       scrap: A, B
 
@@ -138,6 +141,9 @@ test "the report says when there's no root, and gives lost wording and conflicts
 
     Lost ancestors:
       [lost 0]: "a", "a", "a", "x" or "y", ?, "p"
+
+    Likely wording in ancestors' gaps:
+      D: #3 "x" or "y"
 
     Places that contradict the tree:
       #5: 1 extra, among the changes on the way to E, C

@@ -22,7 +22,7 @@ test "a lost leaf that some copies share changes no mixture, conflict or loose c
 }
 
 // Adds places at which some copies have a gap and the rest agree. The whole result has to be the
-// same, but for the wording at those places.
+// same, but for the wording at those places, which is supplied where no copy at a version has it.
 fn expect_same_with_gaps(run: Solved, has_gap: [Bool], places: Size) {
   var longer = copy run.witnesses, expected = copy run.found
   for i in 0..longer.size {
@@ -30,7 +30,15 @@ fn expect_same_with_gaps(run: Solved, has_gap: [Bool], places: Size) {
   }
 
   is_lost = has_gap[..longer.size].all(it => it)
+  start = run.witnesses[0].wording.size
+  legible = longer.filter(it => it.wording[start] is not none).map(it => copy it.name)
   for edit version in expected.versions {
+    if not is_lost
+        and not version.copies.is_empty()
+        and not version.copies.any(it => legible.has(it)) {
+      version.supplied.extend(List<Size>.filled_by(places, i => start + i))
+    }
+
     version.wording.grow_by(places, if is_lost { none } else { some("same") })
   }
 

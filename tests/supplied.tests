@@ -1,5 +1,5 @@
 // Tries the rules that tell what was read in a copy from what was worked out for its gaps.
-import stemma { Options, Stemma, reconstruct }
+import stemma { Options, Stemma, Witness, reconstruct }
 import ../core/samples { witnesses }
 import ./drawn { Solved, damaged_family, solve, solved }
 
@@ -9,6 +9,7 @@ fn from_o(rows: [Str]) -> Stemma {
 
 test "a blank copy neither hides an ancestor's wording nor seems to have it" {
   found = from_o(["O ----", "Q abq-", "R ab-r", "Z ????"])
+  expect found.versions.map(it => copy it.supplied) == [[], [0, 1, 2, 3], [], []]
   expect found.report() == """
     4 changes, with the root at O.
 
@@ -22,6 +23,43 @@ test "a blank copy neither hides an ancestor's wording nor seems to have it" {
 
     Copies that fit elsewhere too:
       Z: O, Q, R
+
+    """
+}
+
+test "a place that no copy has isn't supplied" {
+  found = from_o(["O ----?", "P a?--?", "Q abq-?", "R ab-r?"])
+  expect found.versions.map(it => copy it.supplied) == [[], [1], [], []]
+  expect outline(found.report())[1] == `P: #0 "-" → "a", #1 "-" → "b" (in a gap)`
+  expect listed_gaps(found.report()) == [`P: #1 "b"`]
+}
+
+test "a tie in the original's gap is listed, and the changes from it aren't marked" {
+  report = from_o(["O ?--", "A ax-", "B b-y"]).report()
+  expect listed_gaps(report) == [`O: #0 "a" or "b"`]
+  expect not report.contains("(in a gap)")
+}
+
+test "a place isn't supplied if another copy at that version has it, as in README.md" {
+  copies = [
+    Witness { name: "Gran", wording: ["butter", "3 eggs", "lemon"] },
+    Witness { name: "Ann", wording: ["oil", "2 eggs", "lemon"] },
+    Witness { name: "Ben", wording: ["oil", "3 eggs", "orange"] },
+    Witness { name: "Cal", wording: ["oil", none, "orange"] },
+  ]
+
+  found = reconstruct(copies, Options { origin: :original("Gran") })
+  expect found.versions.all(it => it.supplied.is_empty())
+  expect found.report() == """
+    3 changes, with the root at Gran.
+
+    Gran
+    └─ [lost 1]: #0 "butter" → "oil"
+       ├─ Ann: #1 "3 eggs" → "2 eggs"
+       └─ Ben = Cal: #2 "lemon" → "orange"
+
+    Lost ancestors:
+      [lost 1]: "oil", "3 eggs", "lemon"
 
     """
 }
@@ -44,8 +82,8 @@ fn outline(report: Str) -> List<Text> {
   drawing.lines().map(line => copy (line.cut_text("─ ").1 else line))
 }
 
-fn section(report: Str, title: Str) -> List<Text> {
-  rest = report.cut_text("\n{title}:\n").1 else return []
+fn listed_gaps(report: Str) -> List<Text> {
+  rest = report.cut_text("\nLikely wording in ancestors' gaps:\n").1 else return []
   expect rest.starts_with("  ")
   rest.cut_text("\n\n").0.lines().map(line => copy line.trim())
 }
@@ -94,5 +132,5 @@ test "the report words each gap that an ancestor's copies leave, unless every co
     if not gaps.is_empty() { expected.push("{line.cut(':').0}: {gaps.join(", ")}") }
   }
 
-  expect section(report, "Likely wording in ancestors' gaps") == expected
+  expect listed_gaps(report) == expected
 }
