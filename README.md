@@ -92,6 +92,7 @@ The proofs go from the text that you give `reconstruct` to the result that you g
 **Proved:**
 - `change_count` is exactly the fewest for the returned tree. The returned wordings need that many changes, and no way of wording the lost ancestors and filling the gaps needs fewer. So a gap costs no change.
 - The branches form one tree. Each copy is on it once, and no other name is. A version has a gap just where every copy has one.
+- Each version's `supplied` has just its supplied places, once each and in rising order. What the report makes of them is only tested.
 - Each branch lists just the places at which its two ends have different wordings, once each, and `change_count` is the total of those lists.
 - The tree has a root exactly when you name an original or an outsider, and the branches lead away from it. An original stands at the root. An outsider that's alone at a tip is one branch from the root, and any other stands at it.
 - Of a source's `places`, those that aren't `inferred` are just the shared ones. The original and the outsider are never flagged, and `changes_saved` is at least your minimum. None of that says that a mixture is found, or that its nearest copies, places, saving and rivals are the right ones.
@@ -110,6 +111,7 @@ The proofs go from the text that you give `reconstruct` to the result that you g
 - Shared gaps change nothing else in the result, and a copy with only gaps fits everywhere and changes no mixture.
 - The order of the copies doesn't matter, and naming a root doesn't alter the number of changes.
 - The true history is found, and so are the mixed copies, with their sources, places and rivals. Each place is listed once, in rising order, and there a flagged copy shares its wording with some copy outside its group.
+- A change is marked `(in a gap)` just if it leads to copies that don't have its wording, and the report words every gap that an ancestor's copies leave, unless every copy has it.
 - The report and `version_of` say what the result holds.
 
 After you change a proof, run slow/import.sh, which proves the package again in a program that imports it.

@@ -47,6 +47,23 @@ spec fn has_only_common_gaps(version: Version, witnesses: [Witness]) -> Bool {
   }
 }
 
+// Says that a version lists just its supplied places, in order and once each.
+spec fn lists_supplied(version: Version, witnesses: [Witness]) -> Bool {
+  (every i in 1..version.supplied.size { version.supplied[i - 1] < version.supplied[i] })
+    and every at: Size {
+      version.supplied.has(at) == is_supplied(version, witnesses, at)
+    }
+}
+
+// Says that copies stand at a version, and that it has wording at a place where none of them does.
+spec fn is_supplied(version: Version, witnesses: [Witness], at: Int) -> Bool {
+  not version.copies.is_empty()
+    and text_at(version.wording, at) is not none
+    and every witness in witnesses {
+      if version.copies.has(witness.name) { text_at(witness.wording, at) is none }
+    }
+}
+
 // Says that the count is what the returned wordings need, and that no others on this tree need
 // fewer.
 spec fn has_fewest_changes(found: Stemma, witnesses: [Witness], places: Int) -> Bool {

@@ -119,6 +119,10 @@ pub fn reconstruct(witnesses: [Witness], options: Options = Options {}) -> Stemm
   }
 
   claim if succeeds {
+    every version in result.versions { lists_supplied(version, witnesses) }
+  }
+
+  claim if succeeds {
     has_fewest_changes(result, witnesses, witnesses[0].wording.size)
   }
 
@@ -159,6 +163,7 @@ pub fn reconstruct(witnesses: [Witness], options: Options = Options {}) -> Stemm
   }
 
   proof copies_keep_their_words(found.versions, shape, collation, witnesses)
+  proof supplied_in_the_copies(found.versions, shape, collation, witnesses)
   proof count_is_fewest(found, shape, collation, witnesses)
   proof outsider_is_placed(found.branches, found.versions, shape, collation, options.origin)
   proof evidence_is_in_the_copies(found.mixtures, collation, witnesses, options)
@@ -217,6 +222,9 @@ fn word_versions(shape: Shape, collation: Collation, ties: [Ties]) -> List<Versi
   claim lists_copies(result, shape, collation, collation.names.size)
   claim every version in result { version.wording.size == collation.places.size }
   claim every at, place in collation.places { is_worded(shape, place, column(result, at)) }
+  claim every node, version in result {
+    lists_gaps(version.supplied, shape, collation, node, collation.places.size)
+  }
 
   var versions = ties.map(it => Version {
     copies: [],
@@ -232,6 +240,7 @@ fn word_versions(shape: Shape, collation: Collation, ties: [Ties]) -> List<Versi
   for witness, home in shape.homes {
     invariant lists_copies(versions, shape, collation, witness)
     invariant is_blank_from(versions, 0, collation.places.size)
+    invariant every version in versions { version.supplied.is_empty() }
 
     versions[home].copies.push(collation.names[witness])
   }
@@ -240,6 +249,10 @@ fn word_versions(shape: Shape, collation: Collation, ties: [Ties]) -> List<Versi
     invariant is_blank_from(versions, at, collation.places.size)
     invariant every done in 0..at {
       is_worded(shape, collation.places[done], column(versions, done))
+    }
+
+    invariant every node, version in versions {
+      lists_gaps(version.supplied, shape, collation, node, at)
     }
 
     word_place(edit versions, shape, place, at)
@@ -258,12 +271,14 @@ fn word_place(edit versions: [Version], shape: Shape, place: Place, at: Size) {
 
   claim differ_only_at(versions, old versions, at)
   claim is_worded(shape, place, column(versions, at))
+  claim notes_gaps(versions, old versions, shape, place, at, versions.size)
 
   if place.wordings.is_empty() { return }
   known = shape.known_wordings(place.readings)
   chosen = cheapest_wordings(shape.parents, known, place.wordings.size)
   for node, number in chosen {
     invariant differ_only_at(versions, old versions, at)
+    invariant notes_gaps(versions, old versions, shape, place, at, node)
     invariant every done in 0..node { versions[done].wording[at] == place.wordings[chosen[done]] }
 
     edit version = versions[node]

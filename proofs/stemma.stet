@@ -39,6 +39,48 @@ spec fn differ_only_at(after: [Version], before: [Version], at: Int) -> Bool {
   }
 }
 
+// Says that some copy has wording at a place, but none that stands at this node.
+spec fn is_unread(shape: Shape, place: Place, node: Int) -> Bool {
+  not place.wordings.is_empty() and every number, reading in place.readings {
+    reading is none or shape.homes.get(number) != node
+  }
+}
+
+// Says that a place was added to the supplied ones wherever it belongs, in the first `end`
+// versions.
+spec fn notes_gaps(
+  after: [Version],
+  before: [Version],
+  shape: Shape,
+  place: Place,
+  at: Size,
+  end: Int,
+) -> Bool {
+  after.size == before.size and every node in 0..after.size {
+    if node < end and not before[node].copies.is_empty() and is_unread(shape, place, node) {
+      after[node].supplied == before[node].supplied + [at]
+    } else {
+      after[node].supplied == before[node].supplied
+    }
+  }
+}
+
+// Says that these are a node's supplied places before `end`, in rising order.
+spec fn lists_gaps(
+  supplied: [Size],
+  shape: Shape,
+  collation: Collation,
+  node: Size,
+  end: Int,
+) -> Bool {
+  end <= collation.places.size
+    and (every i in 1..supplied.size { supplied[i - 1] < supplied[i] })
+    and (every at in supplied { at < end })
+    and every at in 0..end {
+      supplied.has(at) == (shape.homes.has(node) and is_unread(shape, collation.places[at], node))
+    }
+}
+
 // Each version's wording at one place.
 spec fn column(versions: [Version], at: Int) -> [Text?] {
   opaque
@@ -219,6 +261,23 @@ proof fn copies_keep_their_words(
 
   claim every version in versions { could_read(version, version.wording, witnesses) }
   claim every version in versions { has_only_common_gaps(version, witnesses) }
+}
+
+proof fn supplied_in_the_copies(
+  versions: [Version],
+  shape: Shape,
+  collation: Collation,
+  witnesses: [Witness],
+) {
+  require collation.is_of(witnesses), lists_copies(versions, shape, collation, collation.names.size)
+  require shape.is_tree_of(collation.names.size)
+  require every version in versions { version.wording.size == collation.places.size }
+  require every at, place in collation.places { is_worded(shape, place, column(versions, at)) }
+  require every node, version in versions {
+    lists_gaps(version.supplied, shape, collation, node, collation.places.size)
+  }
+
+  claim every version in versions { lists_supplied(version, witnesses) }
 }
 
 // The first `listed` changes are all those before the place `end`.
