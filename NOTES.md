@@ -2,7 +2,6 @@
 
 ## Open questions about the spec
 - **Should a copy that nearly settles a conflict be named as a rival?** Today a rival has to save at least as many changes as the flagged copy, and a group has to hang together on a tree that's just as good. So where slips coincide, a source can be flagged with no word of the true mixture, or a group flagged in part. Naming near rivals would miss fewer, and make the lists longer.
-- **Should the report escape quotes and line breaks?** Today names and wordings are printed as given, so a line break in one breaks the outline. Escaping would keep the outline, and alter the quoted text.
 
 ## Rules that must always hold
 1. The number of changes that I'm told is exactly the fewest that the returned tree needs.
@@ -16,6 +15,7 @@
 9. Each of a source's places is reported once, as shared or as inferred, and as inferred only if it isn't shared.
 10. Where the outline shows a change leading to named copies, it's marked `(in a gap)` exactly when none of them has that wording in what I gave.
 11. The report gives the likely wording in every gap that an ancestor's copies leave, unless all my copies have that gap.
+12. No name or wording adds a line to the report, and two different wordings never print alike.
 
 ## Other rules
 - A branch is supported, and kept, only if collapsing it would raise the number of changes. A change that could sit on another branch at the same cost isn't enough.

@@ -69,6 +69,9 @@ Likely wording in ancestors' gaps:
 - A change is marked `(in a gap)` if its place is supplied at the version that it leads to. The mark says nothing of the wording before the arrow.
 - The section gives the supplied wordings of each version that has a branch below it in the outline, even if the tree has no root. A tie is written `"a" or "b"`.
 
+## Odd characters
+Wherever the report prints a name or a wording, it writes a backslash, double quote, line feed, carriage return and tab as `\\`, `\"`, `\n`, `\r` and `\t`. It writes the rest of U+0000 to U+001F, U+007F to U+009F, U+2028 and U+2029 like `\u{1b}`, in lower-case hex with no padding. Every other character is printed as given. In the result itself, names and wordings stay as you gave them.
+
 ## Shared and inferred evidence
 Each of a mixture's two `sources` has the `places` at which the mixed wording fits that source and not the other. The source itself may be lost, so it goes by its `nearest_copy`, the survivor that's most like it.
 
@@ -112,6 +115,7 @@ The proofs go from the text that you give `reconstruct` to the result that you g
 - The order of the copies doesn't matter, and naming a root doesn't alter the number of changes.
 - The true history is found, and so are the mixed copies, with their sources, places and rivals. Each place is listed once, in rising order, and there a flagged copy shares its wording with some copy outside its group.
 - A change is marked `(in a gap)` just if it leads to copies that don't have its wording, and the report words every gap that an ancestor's copies leave, unless every copy has it.
+- Names and wordings are escaped in every part of the report, so none adds a line, and different wordings never print alike. Every Unicode character is tried.
 - The report and `version_of` say what the result holds.
 
 After you change a proof, run slow/import.sh, which proves the package again in a program that imports it.

@@ -1,7 +1,8 @@
 part of stemma
 
 // Describes the tree and all that was found, for a person to read. Each lost ancestor is numbered
-// by its position in `versions`.
+// by its position in `versions`. Quotes, backslashes, line breaks and control characters in names
+// and wordings are escaped.
 pub fn Stemma.report(self) -> Text {
   count = @change_count.with_noun("change", "changes")
   var out = match @root {
@@ -31,7 +32,7 @@ pub fn Stemma.report(self) -> Text {
     @mixtures.map(it => mixture_text(it)),
   )
   add_section(edit out, "Copies that fit elsewhere too", @loose.map(it => {
-    "{it.name}: {it.also_fits.map(version => @label(version)).join(", ")}"
+    "{escaped(it.name)}: {it.also_fits.map(version => @label(version)).join(", ")}"
   }))
 
   out
@@ -43,7 +44,7 @@ fn Stemma.label(self, version: Size) -> Text {
 
   // A fragment mustn't look like the sure source of all that's below it.
   copies
-    .map(name => if @loose.any(it => it.name == name) { "{name}(?)" } else { copy name })
+    .map(name => escaped(name) + if @loose.any(it => it.name == name) { "(?)" } else { "" })
     .join(" = ")
 }
 
@@ -67,14 +68,14 @@ fn Stemma.add_outline(self, edit out: Text) {
 fn change_text(change: Change, is_in_gap: Bool) -> Text {
   gap = if is_in_gap { " (in a gap)" } else { "" }
   doubt = if change.is_certain { "" } else { " (or elsewhere)" }
-  "#{change.place} \"{change.from}\" → \"{change.to}\"{gap}{doubt}"
+  "#{change.place} {quoted(change.from)} → {quoted(change.to)}{gap}{doubt}"
 }
 
 // What to print for each place, with all the choices where there's a tie.
 fn Version.likely_words(self) -> List<Text> {
-  var words = @wording.map(reading => if reading is some(text) { "\"{text}\"" } else { "?" })
+  var words = @wording.map(reading => if reading is some(text) { quoted(text) } else { "?" })
   for doubt in @doubts {
-    words[doubt.place] = doubt.wordings.map(text => "\"{text}\"").join(" or ")
+    words[doubt.place] = doubt.wordings.map(text => quoted(text)).join(" or ")
   }
 
   words
@@ -92,20 +93,23 @@ fn Stemma.conflict_text(self, conflict: Conflict) -> Text {
 
 fn mixture_text(mixture: Mixture) -> Text {
   sources = mixture.sources.map(source => source_text(source))
-  var text = "{mixture.copies.join(" + ")}: {sources.join(", but ")}"
+  var text = "{group_text(mixture.copies)}: {sources.join(", but ")}"
   if not mixture.rivals.is_empty() {
-    text.add(". Or else the mixture is {mixture.rivals.map(it => it.join(" + ")).join(", or ")}")
+    text.add(". Or else the mixture is {mixture.rivals.map(it => group_text(it)).join(", or ")}")
   }
 
   text
 }
 
+fn group_text(names: [Text]) -> Text { names.map(name => escaped(name)).join(" + ") }
+
 fn source_text(source: Source) -> Text {
   inferred = Set.of(source.inferred)
   shared = source.places.filter(place => not inferred.has(place))
-  var text = "like {source.nearest_copy} at {places_text(shared)}"
+  nearest = escaped(source.nearest_copy)
+  var text = "like {nearest} at {places_text(shared)}"
   if not source.inferred.is_empty() {
-    text.add(" (and a relative of {source.nearest_copy} at {places_text(source.inferred)})")
+    text.add(" (and a relative of {nearest} at {places_text(source.inferred)})")
   }
 
   text
@@ -117,4 +121,26 @@ fn add_section(edit out: Text, title: Str, lines: [Text]) {
   if lines.is_empty() { return }
   out.add("\n{title}:\n")
   for line in lines { out.add("  {line}\n") }
+}
+
+fn quoted(wording: Str) -> Text { "\"{escaped(wording)}\"" }
+
+// Every name and wording is printed through this, so that none can break a line or end its quotes.
+// `Char.is_unsafe_to_print` won't do, since it also takes in the marks of right-to-left text.
+fn escaped(text: Str) -> Text {
+  var out = ""
+  for c in text.chars {
+    match c {
+      '\\' => out.add(`\\`)
+      '"' => out.add(`\"`)
+      '\n' => out.add(`\n`)
+      '\r' => out.add(`\r`)
+      '\t' => out.add(`\t`)
+      '\u{0}'..='\u{1f}' | '\u{7f}'..='\u{9f}' | '\u{2028}' | '\u{2029}' =>
+        out.add("\\u\{{Int(c).to_radix(16)}\}")
+      else => out.push_char(c)
+    }
+  }
+
+  out
 }
