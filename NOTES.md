@@ -1,7 +1,7 @@
 # Notes
 
 ## Open questions about the spec
-- **Should a copy that nearly settles a conflict be named as a rival?** Today a rival has to save at least as many changes as the flagged copy, and a group has to hang together on a tree that's just as good. So where slips coincide, a source can be flagged with no word of the true mixture, or a group flagged in part. Naming near rivals would miss fewer, and make the lists longer.
+None.
 
 ## Rules that must always hold
 1. The number of changes that I'm told is exactly the fewest that the returned tree needs.
@@ -36,6 +36,6 @@
 - A fragment isn't named in a mixed group, or in a rival one, if it has gaps wherever the group departs from one of its sources and fits that source just as well. Nor is its wording counted as the group's evidence.
 - A source's nearest copy is never one that was suspected earlier in the search, whether or not that one was flagged.
 - The original and the outsider are never flagged as mixed.
-- If other copies would settle the same conflict as well, one is flagged and the others are named as its rivals.
+- If other copies would settle the same conflict as well, one is flagged and the others are named as its rivals. A rival saves at least as many changes as the flagged copy, so near rivals aren't named.
 - A blend of a copy and its own direct source looks like a step between them, and isn't flagged.
 - The report marks a loose copy with `(?)`, and a change that isn't certain with `(or elsewhere)`.

@@ -391,6 +391,11 @@ fn describe(suspect: Suspect, suspects: [Suspect], draft: Draft, collation: Coll
 
   claim result.changes_saved == suspect.trial.saved and suspect.is_named(result.copies, collation)
   claim every source in result.sources { is_true_of(source, result.copies, collation) }
+  claim every names in result.rivals {
+    any rival in suspects {
+      rival.is_named(names, collation) and rival.trial.saved >= result.changes_saved
+    }
+  }
 
   var sources = suspect.evidence().map(bits => describe_source(bits, suspect, draft, collation))
   sources.sort_by(source => (-source.places.size, source.nearest_copy[..]))

@@ -60,6 +60,15 @@ test "the report names a mixture's sources and its rivals" {
   )
 }
 
+test "a copy that would save fewer changes isn't named as a rival" {
+  // A would save 3.
+  copies = witnesses(["O ---------", "A aaaa-----", "B aaaaaaaa-", "C ----b---a", "X aa--baaaa"])
+  found = reconstruct(copies, from_o)
+  [mixture] = found.mixtures else panic("there's one")
+  expect mixture.changes_saved == 4 and mixture.rivals == []
+  expect found.report().contains("\n  X: like B at #0 #1 #5 #6 #7, but like C at #2 #3 #4 #8\n")
+}
+
 test "copies of a mixed copy are flagged with it" {
   copies = with_two_lines(["X aaaa---bbb--------", "Y aaaa---bbb-------y"])
   expect flagged(copies, Options { ..from_o, seed: each(0..60) }) == [["X", "Y"]]
