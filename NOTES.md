@@ -1,7 +1,7 @@
 # Notes
 
 ## Open questions about the spec
-None.
+- **Should a copy's own slips count in full against its being a source's nearest copy?** Today most of them only settle a tie. So a copy with three slips of its own is cited before one with two that it shares with a relative, though it differs from the flagged copy at more places. Counting every place would cite the one that differs least, and change some of today's answers.
 
 ## Rules that must always hold
 1. The number of changes that I'm told is exactly the fewest that the returned tree needs.
@@ -34,6 +34,7 @@ None.
 - In the search for mixtures, a fragment goes with the fullest copy that it agrees with and can join at no cost, wherever the returned tree shows it.
 - Where no two copies agree at a place, each is taken to have a change of its own there, but for the first in text order. Those changes count against its being flagged as mixed.
 - A fragment isn't named in a mixed group, or in a rival one, if it has gaps wherever the group departs from one of its sources and fits that source just as well. Nor is its wording counted as the group's evidence.
+- Among copies with equally much of a source's evidence, the nearest has the most else in common with the flagged copy. That's counted at the places where two or more wordings are each in several copies. In a tie, it has the fewest variations of its own, and then the first name in text order.
 - A source's nearest copy is never one that was suspected earlier in the search, whether or not that one was flagged.
 - The original and the outsider are never flagged as mixed.
 - If other copies would settle the same conflict as well, one is flagged and the others are named as its rivals. A rival saves at least as many changes as the flagged copy, so near rivals aren't named.
