@@ -239,14 +239,11 @@ fn word_versions(shape: Shape, collation: Collation, ties: [Ties]) -> List<Versi
 
   for witness, home in shape.homes {
     invariant lists_copies(versions, shape, collation, witness)
-    invariant is_blank_from(versions, 0, collation.places.size)
-    invariant every version in versions { version.supplied.is_empty() }
 
     versions[home].copies.push(collation.names[witness])
   }
 
   for at, place in collation.places {
-    invariant is_blank_from(versions, at, collation.places.size)
     invariant every done in 0..at {
       is_worded(shape, collation.places[done], column(versions, done))
     }

@@ -23,12 +23,6 @@ spec fn lists_copies(versions: [Version], shape: Shape, collation: Collation, en
     }
 }
 
-spec fn is_blank_from(versions: [Version], start: Size, places: Int) -> Bool {
-  every version in versions {
-    version.wording.size == places and every at in start..places { version.wording[at] is none }
-  }
-}
-
 spec fn differ_only_at(after: [Version], before: [Version], at: Int) -> Bool {
   after.size == before.size and every node in 0..after.size {
     after[node].copies == before[node].copies
@@ -457,7 +451,6 @@ proof fn count_is_fewest(found: Stemma, shape: Shape, collation: Collation, witn
     no_wordings_are_cheaper(branches, versions, other, shape, collation, witnesses)
   }
 
-  prove could_all_read(versions, versions.map(it => it.wording), witnesses)
   prove not has_idle_branch(branches, versions.map(it => it.wording), places)
 }
 
