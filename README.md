@@ -98,7 +98,8 @@ The proofs go from the text that you give `reconstruct` to the result that you g
 - Each version's `supplied` has just its supplied places, once each and in rising order. What the report makes of them is only tested.
 - Each branch lists just the places at which its two ends have different wordings, once each, and `change_count` is the total of those lists.
 - The tree has a root exactly when you name an original or an outsider, and the branches lead away from it. An original stands at the root. An outsider that's alone at a tip is one branch from the root, and any other stands at it.
-- Of a source's `places`, those that aren't `inferred` are just the shared ones. The original and the outsider are never flagged, and `changes_saved` is at least your minimum. Each rival saves at least as many changes, by the search's own count. None of that says that a mixture is found, or that its nearest copies, places, saving and rivals are the right ones.
+- Of a source's `places`, those that aren't `inferred` are just the shared ones. The original and the outsider are never flagged, and `changes_saved` is at least your minimum. None of that says that a mixture is found, or that its nearest copies, places, saving and rivals are the right ones.
+- The step that names a mixture's rivals takes only suspects that save at least as many changes as the flagged copy. Counting those savings, and passing the list on to the result, are only tested.
 - `reconstruct` fails just for the reasons given above. Which `Problem` it gives is only tested.
 
 **Checked on every call.** Collapsing branches isn't proved. It's proved that a slip there can't give you a result that breaks these two rules, since the call would panic instead:
