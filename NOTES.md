@@ -1,7 +1,7 @@
 # Notes
 
 ## Open questions about the spec
-- **Should a copy's own slips count in full against its being a source's nearest copy?** Today most of them only settle a tie. So a copy with three slips of its own is cited before one with two that it shares with a relative, though it differs from the flagged copy at more places. Counting every place would cite the one that differs least, and change some of today's answers.
+None.
 
 ## Rules that must always hold
 1. The number of changes that I'm told is exactly the fewest that the returned tree needs.
@@ -9,13 +9,15 @@
 3. Each of my copies is on the tree once, with the wording that I gave it.
 4. A gap is never taken for wording: it supports no branch, costs no change, and is no evidence of mixing.
 5. Every branch has a change that it can't do without.
-6. Moving one branch somewhere else never gives a tree with fewer changes.
+6. Moving one branch somewhere else never gives a tree that costs less.
 7. The tree has no root unless I name an original or an outsider.
 8. Wherever I'm told that a mixed copy is like a named copy at a place, both have that wording there in what I supplied. For a group, one member does.
 9. Each of a source's places is reported once, as shared or as inferred, and as inferred only if it isn't shared.
 10. Where the outline shows a change leading to named copies, it's marked `(in a gap)` exactly when none of them has that wording in what I gave.
 11. The report gives the likely wording in every gap that an ancestor's copies leave, unless all my copies have that gap.
 12. No name or wording adds a line to the report, and two different wordings never print alike.
+13. The cost that I'm told is the total weight of the listed changes, and no wording of the ancestors and gaps makes the returned tree cost less.
+14. No wording at a minor place ever changes a mixture.
 
 ## Other rules
 - A branch is supported, and kept, only if collapsing it would raise the number of changes. A change that could sit on another branch at the same cost isn't enough.
@@ -23,7 +25,11 @@
 - A copy is flagged as mixed if a second source would save at least three changes (the caller can choose another number), at least a fifth of the copy's changes, and more than coincidence would explain, going by how often changes repeat elsewhere on the tree.
 - If an inner branch or a copy's own branch could be collapsed, but not both, the inner one is. Among copies' own branches, the original's goes first and the outsider's last.
 - With an outsider, the root is the version at which it meets the others. If nothing tells it from that version, it stands at the root.
-- Naming an original or an outsider never alters the number of changes.
+- Neither the order of the copies nor naming an original or an outsider alters the cost or the number of changes.
+- Weights choose the tree. On that tree, collapsing, likely wordings, doubts, certain changes, supplied places, conflicts and loose copies go by the same rules at every place, minor or not.
+- If all weights are equal, the result is the one without them, but for the cost, the supports and how the report is written. Weights that are all 1 still give the weighed report.
+- Problems with the copies and the origin come first. Then come the number of weights, the first weight out of range, and a threshold above 1 that no place reaches.
+- In every rule for mixtures, each significant place counts once, and every copy is taken to have a gap at each minor place. So an original or an outsider whose only wording is at minor places roots the tree, but mixtures are sought as if there were no root.
 - A tree with no root is listed from its middle.
 - In a tie, an ancestor keeps the wording of the version listed above it if it can, and otherwise takes the commonest, and then the first in text order.
 - A copy that has only gaps is accepted, and fits every version.
@@ -34,7 +40,7 @@
 - In the search for mixtures, a fragment goes with the fullest copy that it agrees with and can join at no cost, wherever the returned tree shows it.
 - Where no two copies agree at a place, each is taken to have a change of its own there, but for the first in text order. Those changes count against its being flagged as mixed.
 - A fragment isn't named in a mixed group, or in a rival one, if it has gaps wherever the group departs from one of its sources and fits that source just as well. Nor is its wording counted as the group's evidence.
-- Among copies with equally much of a source's evidence, the nearest has the most else in common with the flagged copy. That's counted at the places where two or more wordings are each in several copies. In a tie, it has the fewest variations of its own, and then the first name in text order.
+- Among copies with equally much of a source's evidence, the nearest has the most else in common with the flagged copy. That's counted at the places where two or more wordings are each in several copies, since a copy's own slips say nothing of kinship. In a tie, it has the fewest variations of its own, and then the first name in text order.
 - A source's nearest copy is never one that was suspected earlier in the search, whether or not that one was flagged.
 - The original and the outsider are never flagged as mixed.
 - If other copies would settle the same conflict as well, one is flagged and the others are named as its rivals. A rival saves at least as many changes as the flagged copy, so near rivals aren't named.
