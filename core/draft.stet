@@ -57,7 +57,7 @@ pub fn Draft.with_silent_copies(self) -> Draft {
   whole
 }
 
-// Makes one round of moves, and says whether any of them saved a change.
+// Makes one round of moves, and says whether any of them lowered the cost.
 pub fn Draft.rearrange(edit self) -> Bool {
   var has_improved = false
   for piece in @ends() {
@@ -67,12 +67,12 @@ pub fn Draft.rearrange(edit self) -> Bool {
   has_improved
 }
 
-// The fewest changes that the tree needs, among those that were packed.
+// The least that the tree's changes can cost, among those that were packed.
 pub fn Draft.cost(self) -> Int {
-  @meetings().sum(((a, b)) => @packing.count_clashes(@sides[a], @sides[b]))
+  @meetings().sum(((a, b)) => @packing.cost_of_clashes(@sides[a], @sides[b]))
 }
 
-// The same for each packed place.
+// The fewest changes that the tree needs at each packed place.
 pub fn Draft.changes_by_place(self) -> List<Int> {
   var changes = List.filled(@packing.places.size, 0)
   for (a, b) in @meetings() {
@@ -192,9 +192,9 @@ pub fn Draft.can_move(self, piece: End) -> Bool { not @is_tip(@across[piece]) }
 // The two ends that would be joined if the piece were taken off.
 pub fn Draft.present_site(self, piece: End) -> (End, End) { @children(@across[piece]) }
 
-// The changes that it takes to have a piece where it is now.
+// What it costs to have a piece where it is now.
 pub fn Draft.present_cost(self, piece: End) -> Int {
-  @packing.count_clashes(@sides[piece], @sides[@across[piece]])
+  @packing.cost_of_clashes(@sides[piece], @sides[@across[piece]])
 }
 
 // Visits each branch that would be left without the piece, starting where the piece is now. `visit`
@@ -233,7 +233,7 @@ fn Draft.move_if_cheaper(edit self, piece: End) -> Bool {
   true
 }
 
-// The changes that it would take to have a piece at one of its sites.
+// What it would cost to have a piece at one of its sites.
 fn Draft.cost_at(edit self, piece: End, site: End) -> Int {
   wordings = copy @sides[piece]
   var cost: Int? = none

@@ -24,6 +24,9 @@ pub data Packing {
   shared: List<Size>,
   // How many wordings each block has room for.
   widths: List<Size>,
+  // How much more than 1 each place weighs, with a mask for each binary digit, highest first. So
+  // there are none if every place weighs 1.
+  extra_weight: List<Mask>,
   // A row for each copy. A gap allows every wording, so it neither costs nor saves a change.
   rows: List<Row>,
   // For each copy, the number of variations that no other copy has.
@@ -32,7 +35,8 @@ pub data Packing {
   silent: Set<Size>,
 }
 
-pub fn pack(collation: Collation) -> Packing {
+// `weights` has one for each place. Without it, every place weighs 1.
+pub fn pack(collation: Collation, weights: [Int] = []) -> Packing {
   claim result.rows.size == collation.names.size
 
   shared = collation.places.map(place => count_shared(place))
@@ -69,12 +73,33 @@ pub fn pack(collation: Collation) -> Packing {
 
   Packing {
     shared: places.map(at => shared[at]),
+    extra_weight: if weights.is_empty() {
+      []
+    } else {
+      digit_masks(places.map(at => weights[at] - 1))
+    },
     places,
     widths,
     rows,
     own_wordings,
     silent: collation.silent_copies(),
   }
+}
+
+// For each binary digit, highest first, the packed places whose number has that digit set.
+fn digit_masks(numbers: [Int]) -> List<Mask> {
+  var masks = List<Mask>(), rest = copy numbers
+  while rest.any(number => number > 0) {
+    var mask = List.filled(numbers.size.ceil_div(block_size), no_bits)
+    for bit, number in rest {
+      mask[bit / block_size][bit % block_size / 64] |= u64(number % 2) << (bit % 64)
+    }
+
+    masks.push(mask)
+    rest = rest.map(number => number / 2)
+  }
+
+  masks.reversed()
 }
 
 // Counts the wordings that several copies have. Being the commonest, they have the lowest numbers.
@@ -120,8 +145,13 @@ pub simd fn Packing.count_clashes(self, a: [Bits], b: [Bits]) -> Int {
   count
 }
 
-// Counts the changes that it takes to attach `piece` to the branch between `near` and `far`. It may
-// stop counting once it has reached `limit`.
+// The total weight of the places that `count_clashes` counts.
+pub fn Packing.cost_of_clashes(self, a: [Bits], b: [Bits]) -> Int {
+  @cost_to_attach(a, b, b, Int.max_value())
+}
+
+// The total weight of the changes that it takes to attach `piece` to the branch between `near` and
+// `far`. It may stop adding once it has reached `limit`.
 pub simd fn Packing.cost_to_attach(
   self,
   piece: [Bits],
@@ -130,8 +160,8 @@ pub simd fn Packing.cost_to_attach(
   limit: Int,
 ) -> Int {
   var start: Size = 0, cost = 0
-  for width in @widths {
-    cost += count_bits(misfits_in(piece, near, far, start, start + width))
+  for block, width in @widths {
+    cost += @weight_of(misfits_in(piece, near, far, start, start + width), block)
     if cost >= limit { break }
     start += width
   }
@@ -139,7 +169,7 @@ pub simd fn Packing.cost_to_attach(
   cost
 }
 
-// The places that `cost_to_attach` counts.
+// The places that `cost_to_attach` weighs.
 pub simd fn Packing.misfits(self, piece: [Bits], near: [Bits], far: [Bits]) -> Mask {
   var start: Size = 0, mask = List.filled(@widths.size, no_bits)
   for block, width in @widths {
@@ -206,6 +236,18 @@ inline fn misfits_in(piece: [Bits], a: [Bits], b: [Bits], start: Size, end: Size
   var misfits = no_bits
   for k in 0..4 { misfits[k] = ~fits_both[k] & (agree[k] | ~fits_either[k]) }
   misfits
+}
+
+// The total weight of some places of one block.
+inline fn Packing.weight_of(self, places: Bits, block: Size) -> Int {
+  var extra = 0
+  for digit in @extra_weight {
+    var common = digit[block]
+    for k in 0..4 { common[k] &= places[k] }
+    extra = extra * 2 + count_bits(common)
+  }
+
+  count_bits(places) + extra
 }
 
 inline fn count_bits(bits: Bits) -> Int {

@@ -22,19 +22,25 @@ test "attaching costs a change at each place that fits neither end, in every blo
     witnesses.push(Witness { name: "{name} twin", wording })
   }
 
-  var expected = 0
+  heaviest = each(1, 2, 1000)
+  weights = List.filled_by(900, _ => rng.between(1, heaviest))
+  var expected = 0, cost = 0
   for at, own in witnesses[0].wording {
     ends = [witnesses[2].wording[at], witnesses[4].wording[at]]
-    if own is not none and not ends.has(own) and ends.any(end => end is not none) { expected += 1 }
+    if own is not none and not ends.has(own) and ends.any(end => end is not none) {
+      expected += 1
+      cost += weights[at]
+    }
   }
 
-  packing = pack(collate(witnesses))
+  packing = pack(collate(witnesses), weights)
   (piece, near, far) = (packing.rows[0], packing.rows[2], packing.rows[4])
   var fork = copy near
   packing.join(near, far, edit fork)
   expect packing.widths.size > 1
   expect packing.count_clashes(piece, fork) == expected
-  expect packing.cost_to_attach(piece, near, far, expected + 1) == expected
+  expect packing.cost_of_clashes(piece, fork) == cost
+  expect packing.cost_to_attach(piece, near, far, cost + 1) == cost
   expect packing.cost_to_attach(piece, near, far, 5) >= 5
 }
 

@@ -1,4 +1,4 @@
-// Looks for the tree that needs the fewest changes.
+// Looks for the tree whose changes cost the least.
 import random
 import ./draft { Draft }
 import ./packed { Packing }

@@ -43,6 +43,32 @@ test "each round that moves something saves just the changes that it counted" (s
   }
 }
 
+fn weigh_changes(shape: Shape, collation: Collation, weights: [Int]) -> Int {
+  List
+    .filled_by(weights.size, at => {
+      weights[at]
+        * count_changes(shape, Collation { names: collation.names, places: [collation.places[at]] })
+    })
+    .sum()
+}
+
+test "with weights, each round that moves something saves just the cost that it counted" (
+  seed: u32,
+) {
+  var rng = random.stream(seed, 1)
+  (collation, weights) =
+    (collate(noise(seed, 12, 20, 4)), List.filled_by(20, _ => rng.between(1, 1000)))
+  var draft = Draft(pack(collation, weights), 0, 1)
+  for witness in 2..12 { draft.add(witness) }
+  loop {
+    (counted, cost) = (draft.cost(), weigh_changes(draft.shape(), collation, weights))
+    has_improved = draft.rearrange()
+    expect has_improved == (draft.cost() < counted)
+    expect cost - weigh_changes(draft.shape(), collation, weights) == counted - draft.cost()
+    if not has_improved { break }
+  }
+}
+
 test "more attempts never do worse, and sometimes do better" {
   savings = List.filled_by(8, seed => {
     packing = pack(collate(noise(seed, 14, 20, 3)))
