@@ -7,6 +7,7 @@ part promises, report, proofs/stemma
 
 import ./core/collapse { collapse }
 import ./core/collation { Collation, Place, can_guide, can_line_up, collate }
+import ./core/draft { Draft }
 import ./core/fewest {
   cheapest_wordings, find_forced, is_allowed, is_cheapest, is_tree, must_change,
 }
@@ -15,6 +16,7 @@ import ./core/packed { pack }
 import ./core/search { search }
 import ./core/shape { Shape }
 import ./core/ties { Ties, find_ties }
+import ./core/weighting { Weighting, weigh }
 
 // One surviving copy: `Witness { name: "A", wording: ["salt", none, "1 hour"] }`. The wording has
 // an item for each place, which is none for a gap. Write "" where a copy leaves something out.
@@ -45,6 +47,8 @@ pub data Options {
   seed: Int = 0,
   // A copy is only flagged as mixed if a second source would save at least this many changes.
   min_mixture_saving: Positive = 3,
+  // What a change costs at each place, from 1 to 1,000. If it's empty, every place weighs 1.
+  weights: List<Int> = [],
 }
 
 pub data Stemma {
@@ -55,6 +59,8 @@ pub data Stemma {
   root: Size?,
   // The number of changes on all the branches, which is the fewest that this tree allows.
   change_count: Size,
+  // The total weight of those changes, which is the least that this tree allows.
+  cost: Int,
   conflicts: List<Conflict>,
   // The clearest comes first. These copies are still on the tree, and may bend it.
   mixtures: List<Mixture>,
@@ -107,7 +113,7 @@ pub data Conflict {
 // because of its gaps. `also_fits` has their positions in `versions`.
 pub data Loose { name: Text, also_fits: List<Size> }
 
-// Finds a tree that explains the copies with few changes. The order of the copies doesn't matter.
+// Finds a tree that explains the copies at a low cost. The order of the copies doesn't matter.
 pub fn reconstruct(witnesses: [Witness], options: Options = Options {}) -> Stemma fails Problem {
   claim succeeds == is_usable(witnesses, options.origin)
   claim if succeeds { is_one_tree(result.branches, result.versions) }
@@ -145,7 +151,9 @@ pub fn reconstruct(witnesses: [Witness], options: Options = Options {}) -> Stemm
   }
 
   collation = collate(witnesses)
-  (shape, mixtures) = find_shape(collation, options)
+  guide = find_guide(collation, options.origin)
+  weighting = weigh(collation.places.size, options.weights)
+  (shape, mixtures) = find_shape(collation, guide, weighting, options)
   ties = find_ties(shape, collation)
   check_support(shape, collation, ties)
   versions = word_versions(shape, collation, ties)
@@ -159,6 +167,7 @@ pub fn reconstruct(witnesses: [Witness], options: Options = Options {}) -> Stemm
     mixtures,
     loose: find_loose(collation, ties),
     change_count: branches.sum(branch => branch.changes.size),
+    cost: branches.sum(branch => branch.changes.sum(change => weighting.weights[change.place])),
     branches,
   }
 
@@ -176,29 +185,51 @@ pub fn Stemma.version_of(self, name: Str) -> Size? {
   @versions.find_where(version => version.copies.has(name))
 }
 
-// Returns the collapsed tree, with its root on top. One that has no root hangs from its middle.
-fn find_shape(collation: Collation, options: Options) -> (Shape, List<Mixture>) {
-  proved require collation.is_numbered()
-
+// Returns the number of the original or the outsider.
+fn find_guide(collation: Collation, origin: Origin) -> Size? {
   claim every witnesses: [Witness] {
     if can_line_up(witnesses) and collation.is_of(witnesses) {
-      succeeds == is_usable(witnesses, options.origin)
+      succeeds == is_usable(witnesses, origin)
     }
   }
 
-  claim if succeeds { result.0.is_tree_of(collation.names.size) }
-  claim if succeeds { hangs_from(result.0, collation, options.origin) }
-  claim if succeeds { are_fair(result.1, collation, options) }
-
-  guide: Size? = match options.origin {
+  match origin {
     :unknown => none
     :original(name) | :outsider(name) => collation.find_guide(name)
   }
+}
+
+fn find_shape(
+  collation: Collation,
+  guide: Size?,
+  weighting: Weighting,
+  options: Options,
+) -> (Shape, List<Mixture>) {
+  proved require collation.is_numbered()
+
+  claim result.0.is_tree_of(collation.names.size)
+  claim hangs_from(result.0, collation, options.origin)
+  claim are_fair(result.1, collation, options)
 
   if collation.names.size == 1 { return (Shape { parents: [0], homes: [0] }, []) }
-  draft = search(pack(collation), options.attempts, options.seed)
+  Options { origin, attempts, seed, min_mixture_saving, .. } = options
+  if weighting.is_even() {
+    draft = search(pack(collation), attempts, seed)
+    shape = finish_shape(draft, collation, guide, origin)
+    return (shape, find_mixtures(draft, collation, guide, min_mixture_saving))
+  }
+
+  // Mixtures get a tree of their own, on which each place counts once.
+  weighed = search(pack(collation, weighting.weights), attempts, seed)
+  counted = search(pack(collation), attempts, seed)
+  shape = finish_shape(weighed, collation, guide, origin)
+  (shape, find_mixtures(counted, collation, guide, min_mixture_saving))
+}
+
+// Returns the collapsed tree, with its root on top. One that has no root hangs from its middle.
+fn finish_shape(draft: Draft, collation: Collation, guide: Size?, origin: Origin) -> Shape {
   full = draft.with_silent_copies().shape()
-  shape = match (options.origin, guide) {
+  match (origin, guide) {
     (:original(_), some(original)) =>
       collapse(full.hung_from(full.homes[original]), collation.places)
     (:outsider(_), some(outsider)) => {
@@ -210,8 +241,6 @@ fn find_shape(collation: Collation, options: Options) -> (Shape, List<Mixture>) 
       collapsed.hung_from(collapsed.middle())
     }
   }
-
-  (shape, find_mixtures(draft, collation, guide, options.min_mixture_saving))
 }
 
 fn word_versions(shape: Shape, collation: Collation, ties: [Ties]) -> List<Version> {

@@ -3,6 +3,8 @@
 // One surviving copy. It has an item for each place, which is none for a gap.
 pub data Witness { name: Text, wording: List<Text?> }
 
+pub const max_weight = 1000
+
 pub type Problem =
   | no_copies
   | repeated_name(Text)
@@ -10,6 +12,9 @@ pub type Problem =
   // These two are about the name that was given for the original or the outsider.
   | no_such_copy(Text)
   | only_gaps(Text)
+  // The rest are about the weights.
+  | wrong_weight_count(weights: Size, places: Size)
+  | weight_out_of_range(place: Size, weight: Int)
 
 Problem is Shown {
   fn text(self) -> Text {
@@ -20,6 +25,11 @@ Problem is Shown {
         "{name} has {places.with_noun("place", "places")}, but the first copy has {expected}"
       :no_such_copy(name) => "there's no copy named {name}"
       :only_gaps(name) => "{name} has only gaps, so it can't show where the root is"
+      :wrong_weight_count(weights, places) =>
+        "the copies have {places.with_noun("place", "places")}, "
+          + "but the list has {weights.with_noun("weight", "weights")}"
+      :weight_out_of_range(place, weight) =>
+        "place {place} weighs {weight}, but a weight has to be from 1 to {max_weight}"
     }
   }
 }

@@ -111,6 +111,7 @@ type Survey {
   rank: Rank,
 }
 
+// The tree has to be packed without weights, since its costs are taken for counts of changes.
 // `guide` is the original or the outsider, if there is one. The clearest mixture comes first.
 pub fn find_mixtures(
   take tree: Draft,

@@ -1,0 +1,77 @@
+// Examples of weighed places.
+import stemma { Options, Origin, Problem, Stemma, reconstruct }
+import ../core/samples { witnesses }
+
+// O, if there is one, is the original.
+fn weighed(rows: [Text], weights: [Int]) -> Stemma {
+  copies = witnesses(rows.map(row => row[..]))
+  origin: Origin = if copies.any(it => it.name == "O") { :original("O") } else { :unknown }
+  reconstruct(copies, Options { origin, weights })
+}
+
+fn share_lost_source(found: Stemma, a: Str, b: Str) -> Bool {
+  sources =
+    [a, b].map(name => found.branches.first_where(it => found.version_of(name) == it.to)?.from)
+  sources[0] is some(source) and sources[1] == source and found.versions[source].copies == []
+}
+
+// A shares one error with B, and two spellings with C.
+const spellings: List<Text> = ["O ------", "A essa--", "B e---b-", "C -ss--c"]
+const damaged_original: List<Text> = ["O ?--", "A ax-", "B b-y"]
+
+test "one shared error outweighs two shared spellings, though it takes more changes" {
+  found = weighed(spellings, [5, 1, 1, 5, 5, 1])
+  expect share_lost_source(found, "A", "B")
+  expect found.change_count == 8 and found.cost == 20
+  expect found.conflicts.map(it => (it.place, it.extra_changes)) == [(1, 1), (2, 1)]
+}
+
+test "with no weights or equal ones, the two spellings win" {
+  (plain, tripled) = (weighed(spellings, []), weighed(spellings, [3, 3, 3, 3, 3, 3]))
+  expect share_lost_source(plain, "A", "C") and tripled.versions == plain.versions
+  expect plain.change_count == 7 and plain.cost == 7
+  expect tripled.change_count == 7 and tripled.cost == 21
+}
+
+test "a change that isn't certain costs its weight" {
+  found = weighed(damaged_original, [9, 2, 3])
+  expect found.change_count == 3 and found.cost == 14
+}
+
+test "a shared gap draws no copies together, however heavy its place" {
+  found = weighed(["O ----", "A ?aa-", "B ?--b", "C caa-", "D ---b"], [1000, 1, 1, 1])
+  expect found.change_count == 4 and found.cost == 1003
+  expect found.versions.map(it => it.copies.join("")).sorted() == ["AC", "BD", "O"]
+  expect found.branches.map(it => it.from) == [0, 0]
+}
+
+test "one copy costs nothing, and its weights are still checked" {
+  expect weighed(["A xy"], [4, 5]).cost == 0
+  expect weighed(["A xy"], [4]) fails :wrong_weight_count(1, 2)
+}
+
+test "there has to be a weight for each place, which is checked before their range" {
+  expect weighed(damaged_original, [1, 0]) fails :wrong_weight_count(2, 3)
+  expect weighed(damaged_original, [1, 1, 1, 1]) fails :wrong_weight_count(4, 3)
+  expect weighed(["A", "B"], [1]) fails :wrong_weight_count(1, 0)
+  expect "{Problem.wrong_weight_count(1, 3)}"
+    == "the copies have 3 places, but the list has 1 weight"
+}
+
+test "the first weight that's out of range is named" {
+  expect weighed(damaged_original, [1, 0, 1001]) fails :weight_out_of_range(1, 0)
+  expect weighed(damaged_original, [1, 1000, 1001]) fails :weight_out_of_range(2, 1001)
+  extreme = each(-1, Int.min_value(), Int.max_value())
+  expect weighed(damaged_original, [extreme, 1, 1]) fails :weight_out_of_range(0, _)
+  expect "{Problem.weight_out_of_range(2, 1001)}"
+    == "place 2 weighs 1001, but a weight has to be from 1 to 1000"
+}
+
+test "problems with the copies and the origin come before those with the weights" {
+  options = Options { origin: :original("Z"), weights: [1, 0] }
+  expect reconstruct(witnesses(["O ?--", "A ax-", "B b-y"]), options) fails :no_such_copy("Z")
+  expect reconstruct(witnesses(["Z ???", "A ax-"]), options) fails :only_gaps("Z")
+  expect reconstruct(witnesses(["Z ---", "A a"]), options) fails :not_aligned("A", 1, 3)
+  expect reconstruct(witnesses(["Z ---", "Z ---"]), options) fails :repeated_name("Z")
+  expect reconstruct([], options) fails :no_copies
+}
