@@ -12,12 +12,32 @@ pub data Solved { witnesses: List<Witness>, options: Options, found: Stemma, tre
 
 // Roots the tree in any of the three ways, by any copy that has some wording.
 pub fn solve(seed: Int, witnesses: [Witness], attempts: Int = 10) -> Solved {
+  solve_with(witnesses, draw_options(seed, witnesses, attempts))
+}
+
+// The same with weights, which are close together, far apart, or all at the two extremes.
+pub fn solve_weighed(seed: Int, witnesses: [Witness], attempts: Int = 10) -> Solved {
+  var rng = random.stream(seed, 4)
+  kind = rng.below(3)
+  weights = List.filled_by(witnesses[0].wording.size, _ => match kind {
+    0 => rng.between(1, 3)
+    1 => rng.between(1, 1000)
+    else => if rng.chance(0.3) { 1 } else { 1000 }
+  })
+
+  solve_with(witnesses, Options { ..draw_options(seed, witnesses, attempts), weights })
+}
+
+fn draw_options(seed: Int, witnesses: [Witness], attempts: Int) -> Options {
   var origins: List<Origin> = [:unknown], rng = random.stream(seed, 1)
   if rng.choice(witnesses.filter(it => it.wording.any(text => text is not none))) is some(guide) {
     origins.extend([Origin.original(guide.name), Origin.outsider(guide.name)])
   }
 
-  options = Options { origin: origins[rng.below(origins.size)], attempts, seed: rng.below(100) }
+  Options { origin: origins[rng.below(origins.size)], attempts, seed: rng.below(100) }
+}
+
+fn solve_with(witnesses: [Witness], options: Options) -> Solved {
   found = reconstruct(witnesses, options)
   Solved { witnesses, options, tree: tree_of(found, witnesses), found }
 }

@@ -27,6 +27,21 @@ pub fn Tree.fewest_changes(self) -> Int {
   List.filled_by(@stands[0].0.wording.size, place => @count_along(steps, place, [])).sum()
 }
 
+// A change costs its place's weight. With no weights, that's 1.
+pub fn Tree.least_cost(self, weights: [Int]) -> Int {
+  steps = @steps_from(@stands[0].1)
+  List
+    .filled_by(
+      @stands[0].0.wording.size,
+      place => weight_at(weights, place) * @count_along(steps, place, []),
+    )
+    .sum()
+}
+
+pub fn weight_at(weights: [Int], place: Int) -> Int {
+  if weights.is_empty() { 1 } else { weights[place] }
+}
+
 // `fixed` gives some points a wording, besides those that the copies do.
 pub fn Tree.fewest_changes_at(self, place: Int, fixed: [(Int, Text)] = []) -> Int {
   @count_along(@steps_from(@stands[0].1), place, fixed)

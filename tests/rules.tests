@@ -4,7 +4,10 @@
 import random
 import stemma { Conflict, Options, Origin, reconstruct }
 import ../core/samples { noise }
-import ./drawn { Solved, damaged_family, long_texts, many_wordings, sample, solve, solved }
+import ./drawn {
+  Solved, damaged_family, long_texts, many_wordings, sample, solve, solve_weighed, solved,
+}
+import ./model { weight_at }
 
 test "the number of changes is the fewest that the tree needs" (seed: u32) {
   expect_fewest(solved(seed))
@@ -13,6 +16,19 @@ test "the number of changes is the fewest that the tree needs" (seed: u32) {
 fn expect_fewest(run: Solved) {
   Solved { found, tree, .. } = run
   expect found.change_count == tree.fewest_changes()
+}
+
+test "the cost is the weight of the listed changes, and the least that the tree allows" (
+  seed: u32,
+) {
+  expect_least_cost(each(solved(seed), solve_weighed(seed, sample(seed))))
+}
+
+fn expect_least_cost(run: Solved) {
+  Solved { options, found, tree, .. } = run
+  changes = found.branches.flat_map(branch => copy branch.changes)
+  expect found.cost == changes.sum(change => weight_at(options.weights, change.place))
+  expect found.cost == tree.least_cost(options.weights)
 }
 
 test "each branch's changes turn one end into the other, and they add up" (seed: u32) {
@@ -80,8 +96,23 @@ test "moving a branch saves no change among dozens of copies" {
   expect_no_better_move(solve(seed, many_wordings(seed), attempts: 1))
 }
 
+test "with weights, moving a branch never lowers the cost, even after one attempt" (seed: u32) {
+  set_time_limit(120s)
+  expect_no_better_move(solve_weighed(seed, noise(seed, 8, 8, 3), attempts: 1))
+}
+
+test "nor does it among hundreds of weighed places, or dozens of copies" {
+  set_time_limit(120s)
+  seed = each(0..15)
+  expect_no_better_move(
+    solve_weighed(seed, each(long_texts(seed), many_wordings(seed)), attempts: 1)
+  )
+}
+
 fn expect_no_better_move(run: Solved) {
-  for other in run.tree.rearrangements() { expect other.fewest_changes() >= run.found.change_count }
+  Solved { options, found, tree, .. } = run
+  if options.weights.is_empty() { expect found.cost == found.change_count }
+  for other in tree.rearrangements() { expect other.least_cost(options.weights) >= found.cost }
 }
 
 test "asking for more attempts never does worse, and sometimes does better" {
@@ -92,6 +123,37 @@ test "asking for more attempts never does worse, and sometimes does better" {
   })
 
   expect savings.all(saving => saving >= 0) and savings.sum() > 0
+}
+
+test "with weights, each further attempt is only kept if it costs less" {
+  var improved = 0
+  for seed in 0..30 {
+    costs =
+      List.filled_by(5, more => solve_weighed(seed, noise(seed, 14, 20, 3), 1 + more).found.cost)
+    expect costs.reversed().is_sorted()
+    improved += Int(costs[4] < costs[0])
+  }
+
+  expect improved > 0
+}
+
+test "neither the order of the copies nor a root alters the cost" (seed: u32) {
+  Solved { witnesses, options, found, .. } = solve_weighed(seed, sample(seed), attempts: 1)
+  var shuffled = copy witnesses, rng = random.new(seed)
+  rng.shuffle(edit shuffled)
+  expect reconstruct(shuffled, options) == found
+  unrooted = reconstruct(witnesses, Options { ..options, origin: :unknown })
+  expect unrooted.cost == found.cost and unrooted.change_count == found.change_count
+}
+
+test "equal weights only scale the result" (seed: u32) {
+  witnesses = each(sample(seed), damaged_family(seed, 8, 60))
+  Solved { options, found, .. } = solve(seed, witnesses, attempts: 2)
+  weight = [1, 3, 1000][seed % 3]
+  var expected = copy found
+  expected.cost *= weight
+  weights = witnesses[0].wording.map(_ => weight)
+  expect reconstruct(witnesses, Options { ..options, weights }) == expected
 }
 
 test "the order of the copies doesn't matter" (seed: u32) {
@@ -204,6 +266,7 @@ fn expect_loose_copies(run: Solved) {
 
 fn expect_every_rule(run: Solved) {
   expect_fewest(run)
+  expect_least_cost(run)
   expect_accurate_changes(run)
   expect_one_tree(run)
   expect_every_branch_needed(run)
@@ -229,4 +292,16 @@ test "the rules hold for a damaged family of a real size" {
   set_time_limit(120s)
   seed = each(0..10)
   expect_every_rule(solve(seed, damaged_family(seed, 25, 300), attempts: 2))
+}
+
+test "the rules hold with weights" (seed: u32) {
+  set_time_limit(120s)
+  expect_every_rule(solve_weighed(seed, sample(seed)))
+}
+
+test "the rules hold with weights on larger sets of copies" {
+  set_time_limit(120s)
+  seed = each(0..6)
+  witnesses = each(long_texts(seed), many_wordings(seed), damaged_family(seed, 25, 300))
+  expect_every_rule(solve_weighed(seed, witnesses, attempts: 2))
 }

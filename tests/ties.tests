@@ -1,7 +1,7 @@
 // Tries the rules in NOTES.md that choose among answers which need equally few changes.
 import stemma { Options, Origin, reconstruct }
 import ../core/samples { noise }
-import ./drawn { Solved, damaged_family, many_wordings, solve, solved }
+import ./drawn { Solved, damaged_family, many_wordings, sample, solve, solve_weighed, solved }
 import ./model { Tree, tree_of }
 
 test "in a tie, an ancestor follows the one above, or else the commonest, or else the first" (
@@ -114,6 +114,13 @@ test "ties are settled by the same rules on larger trees" {
   set_time_limit(120s)
   seed = each(0..15)
   run = solve(seed, each(many_wordings(seed), damaged_family(seed, 25, 100)), attempts: 2)
+  expect_wordings_by_the_rule(run)
+  expect_collapsed_in_order(run)
+  expect_top(run)
+}
+
+test "ties are settled by the same rules with weights" (seed: u32) {
+  run = solve_weighed(seed, sample(seed))
   expect_wordings_by_the_rule(run)
   expect_collapsed_in_order(run)
   expect_top(run)
