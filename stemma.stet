@@ -49,6 +49,8 @@ pub data Options {
   min_mixture_saving: Positive = 3,
   // What a change costs at each place, from 1 to 1,000. If it's empty, every place weighs 1.
   weights: List<Int> = [],
+  // A place that weighs at least this much is significant, and any other is minor.
+  threshold: Positive = 1,
 }
 
 pub data Stemma {
@@ -62,7 +64,8 @@ pub data Stemma {
   // The total weight of those changes, which is the least that this tree allows.
   cost: Int,
   conflicts: List<Conflict>,
-  // The clearest comes first. These copies are still on the tree, and may bend it.
+  // These are judged on the significant places alone, each counting once. The clearest comes first.
+  // The copies are still on the tree, and may bend it.
   mixtures: List<Mixture>,
   loose: List<Loose>,
 }
@@ -152,7 +155,7 @@ pub fn reconstruct(witnesses: [Witness], options: Options = Options {}) -> Stemm
 
   collation = collate(witnesses)
   guide = find_guide(collation, options.origin)
-  weighting = weigh(collation.places.size, options.weights)
+  weighting = weigh(collation.places.size, options.weights, options.threshold)
   (shape, mixtures) = find_shape(collation, guide, weighting, options)
   ties = find_ties(shape, collation)
   check_support(shape, collation, ties)
@@ -219,11 +222,13 @@ fn find_shape(
     return (shape, find_mixtures(draft, collation, guide, min_mixture_saving))
   }
 
-  // Mixtures get a tree of their own, on which each place counts once.
   weighed = search(pack(collation, weighting.weights), attempts, seed)
-  counted = search(pack(collation), attempts, seed)
   shape = finish_shape(weighed, collation, guide, origin)
-  (shape, find_mixtures(counted, collation, guide, min_mixture_saving))
+
+  // Mixtures get a tree of their own, which neither the weights nor the minor places can sway.
+  significant = weighting.significant_part(collation)
+  counted = search(pack(significant), attempts, seed)
+  (shape, find_mixtures(counted, significant, guide, min_mixture_saving))
 }
 
 // Returns the collapsed tree, with its root on top. One that has no root hangs from its middle.

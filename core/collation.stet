@@ -12,9 +12,10 @@ pub type Problem =
   // These two are about the name that was given for the original or the outsider.
   | no_such_copy(Text)
   | only_gaps(Text)
-  // The rest are about the weights.
+  // The rest are about the weights and the threshold.
   | wrong_weight_count(weights: Size, places: Size)
   | weight_out_of_range(place: Size, weight: Int)
+  | no_significant_place(threshold: Int)
 
 Problem is Shown {
   fn text(self) -> Text {
@@ -30,6 +31,8 @@ Problem is Shown {
           + "but the list has {weights.with_noun("weight", "weights")}"
       :weight_out_of_range(place, weight) =>
         "place {place} weighs {weight}, but a weight has to be from 1 to {max_weight}"
+      :no_significant_place(threshold) =>
+        "no place is significant, since none weighs as much as the threshold of {threshold}"
     }
   }
 }

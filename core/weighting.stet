@@ -1,21 +1,39 @@
 // Checks the caller's weights, which say how much a change at each place counts.
-import ./collation { Problem, max_weight }
+import ./collation { Collation, Place, Problem, max_weight }
 
 pub data Weighting {
   // One for each place.
   weights: List<Int>,
+  // A place that weighs at least this much is significant, and any other is minor.
+  threshold: Int,
 }
 
 // With no weights given, every place weighs 1.
-pub fn weigh(places: Size, given: [Int]) -> Weighting fails Problem {
+pub fn weigh(places: Size, given: [Int], threshold: Int) -> Weighting fails Problem {
   weights = if given.is_empty() { List.filled(places, 1) } else { copy given }
   if weights.size != places { fail :wrong_weight_count(weights.size, places) }
   if weights.find_where(weight => not 1 <= weight <= max_weight) is some(at) {
     fail :weight_out_of_range(at, weights[at])
   }
 
-  Weighting { weights }
+  if threshold > 1 and weights.all(weight => weight < threshold) {
+    fail :no_significant_place(threshold)
+  }
+
+  Weighting { weights, threshold }
 }
 
-// Equal weights rank all trees as a plain count does.
+// Equal weights rank all trees as a plain count does, and leave no place minor.
 pub fn Weighting.is_even(self) -> Bool { @weights.all(weight => weight == @weights[0]) }
+
+pub fn Weighting.is_minor(self, at: Size) -> Bool { @weights[at] < @threshold }
+
+// Gives every copy a gap at each minor place.
+pub fn Weighting.significant_part(self, collation: Collation) -> Collation {
+  blank = Place { wordings: [], readings: List<Size?>.filled(collation.names.size, none) }
+  places = List.filled_by(collation.places.size, at => {
+    if @is_minor(at) { copy blank } else { copy collation.places[at] }
+  })
+
+  Collation { names: collation.names, places }
+}

@@ -15,7 +15,8 @@ pub fn solve(seed: Int, witnesses: [Witness], attempts: Int = 10) -> Solved {
   solve_with(witnesses, draw_options(seed, witnesses, attempts))
 }
 
-// The same with weights, which are close together, far apart, or all at the two extremes.
+// The same with weights, which are close together, far apart, or all at the two extremes. The
+// threshold is one of them.
 pub fn solve_weighed(seed: Int, witnesses: [Witness], attempts: Int = 10) -> Solved {
   var rng = random.stream(seed, 4)
   kind = rng.below(3)
@@ -25,7 +26,8 @@ pub fn solve_weighed(seed: Int, witnesses: [Witness], attempts: Int = 10) -> Sol
     else => if rng.chance(0.3) { 1 } else { 1000 }
   })
 
-  solve_with(witnesses, Options { ..draw_options(seed, witnesses, attempts), weights })
+  threshold = rng.choice(weights) else 1
+  solve_with(witnesses, Options { ..draw_options(seed, witnesses, attempts), weights, threshold })
 }
 
 fn draw_options(seed: Int, witnesses: [Witness], attempts: Int) -> Options {

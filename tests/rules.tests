@@ -153,7 +153,8 @@ test "equal weights only scale the result" (seed: u32) {
   var expected = copy found
   expected.cost *= weight
   weights = witnesses[0].wording.map(_ => weight)
-  expect reconstruct(witnesses, Options { ..options, weights }) == expected
+  threshold = if weights.is_empty() { 1 } else { each(1, weight) }
+  expect reconstruct(witnesses, Options { ..options, weights, threshold }) == expected
 }
 
 test "the order of the copies doesn't matter" (seed: u32) {

@@ -3,10 +3,10 @@ import stemma { Options, Origin, Problem, Stemma, reconstruct }
 import ../core/samples { witnesses }
 
 // O, if there is one, is the original.
-fn weighed(rows: [Text], weights: [Int]) -> Stemma {
+fn weighed(rows: [Text], weights: [Int], threshold: Int = 1) -> Stemma {
   copies = witnesses(rows.map(row => row[..]))
   origin: Origin = if copies.any(it => it.name == "O") { :original("O") } else { :unknown }
-  reconstruct(copies, Options { origin, weights })
+  reconstruct(copies, Options { origin, weights, threshold })
 }
 
 fn share_lost_source(found: Stemma, a: Str, b: Str) -> Bool {
@@ -20,7 +20,7 @@ const spellings: List<Text> = ["O ------", "A essa--", "B e---b-", "C -ss--c"]
 const damaged_original: List<Text> = ["O ?--", "A ax-", "B b-y"]
 
 test "one shared error outweighs two shared spellings, though it takes more changes" {
-  found = weighed(spellings, [5, 1, 1, 5, 5, 1])
+  found = weighed(spellings, [5, 1, 1, 5, 5, 1], 5)
   expect share_lost_source(found, "A", "B")
   expect found.change_count == 8 and found.cost == 20
   expect found.conflicts.map(it => (it.place, it.extra_changes)) == [(1, 1), (2, 1)]
@@ -34,7 +34,7 @@ test "with no weights or equal ones, the two spellings win" {
 }
 
 test "a change that isn't certain costs its weight" {
-  found = weighed(damaged_original, [9, 2, 3])
+  found = weighed(damaged_original, [9, 2, 3], 3)
   expect found.change_count == 3 and found.cost == 14
 }
 
@@ -43,6 +43,31 @@ test "a shared gap draws no copies together, however heavy its place" {
   expect found.change_count == 4 and found.cost == 1003
   expect found.versions.map(it => it.copies.join("")).sorted() == ["AC", "BD", "O"]
   expect found.branches.map(it => it.from) == [0, 0]
+}
+
+// One place weighs 1, and the rest 5.
+fn mixed(light: Size, threshold: Int) -> Stemma {
+  rows: List<Text> = [
+    "O --------------", "A aaaaaaa-------", "B -------bbbbbbb", "X aaaa---bbb----",
+  ]
+  weighed(rows, List.filled_by(14, at => if at == light { 1 } else { 5 }), threshold)
+}
+
+test "a minor place isn't cited for a mixture, and the saving is a plain count" {
+  found = mixed(0, 5)
+  expect found.cost == 81 and found.mixtures.map(it => it.changes_saved) == [3]
+  expect found.report()
+    .lines()
+    .has("  X: like A at #1 #2 #3, but like B at #7 #8 #9. Or else the mixture is A, or B")
+}
+
+test "a light place counts in full for a mixture, unless it's minor" {
+  expect mixed(7, 5).cost == 77 and mixed(7, 5).mixtures == []
+  expect mixed(7, 1).mixtures.size == 1
+  expect mixed(7, 1)
+    .report()
+    .lines()
+    .has("  X: like A at #0 #1 #2 #3, but like B at #7 #8 #9. Or else the mixture is A, or B")
 }
 
 test "one copy costs nothing, and its weights are still checked" {
@@ -65,6 +90,18 @@ test "the first weight that's out of range is named" {
   expect weighed(damaged_original, [extreme, 1, 1]) fails :weight_out_of_range(0, _)
   expect "{Problem.weight_out_of_range(2, 1001)}"
     == "place 2 weighs 1001, but a weight has to be from 1 to 1000"
+}
+
+test "a threshold above 1 has to leave some place significant, which is checked last" {
+  expect weighed(damaged_original, [9, 2, 3], 10) fails :no_significant_place(10)
+  expect weighed(damaged_original, [9, 2, 3], 9).cost == 14
+  expect weighed(damaged_original, [], 2) fails :no_significant_place(2)
+  expect weighed(["A", "B"], [], 2) fails :no_significant_place(2)
+  expect weighed(["A", "B"], [], 1).cost == 0
+  expect weighed(damaged_original, [1, 0], 10) fails :wrong_weight_count(2, 3)
+  expect weighed(damaged_original, [1, 0, 1], 10) fails :weight_out_of_range(1, 0)
+  expect "{Problem.no_significant_place(2)}"
+    == "no place is significant, since none weighs as much as the threshold of 2"
 }
 
 test "problems with the copies and the origin come before those with the weights" {
