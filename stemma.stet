@@ -91,7 +91,15 @@ pub data Doubt { place: Size, wordings: List<Text> }
 //
 // If the tree has a root, `from` is the end that's nearer to it. If not, the copying may have gone
 // either way.
-pub data Branch { from: Size, to: Size, changes: List<Change> }
+pub data Branch {
+  from: Size,
+  to: Size,
+  changes: List<Change>,
+  // The total weight of its certain changes.
+  support: Int,
+  // This is true if that's below the threshold.
+  is_weak: Bool,
+}
 
 pub data Change {
   // Places are numbered from 0.
@@ -160,7 +168,7 @@ pub fn reconstruct(witnesses: [Witness], options: Options = Options {}) -> Stemm
   ties = find_ties(shape, collation)
   check_support(shape, collation, ties)
   versions = word_versions(shape, collation, ties)
-  branches = list_branches(shape, versions, ties)
+  branches = list_branches(shape, versions, ties, weighting)
   root: Size? = if options.origin is :unknown { none } else { 0 }
   conflicts = find_conflicts(branches, collation)
   found = Stemma {
@@ -362,7 +370,12 @@ fn forced_at(shape: Shape, place: Place) -> List<Bool> {
   forced
 }
 
-fn list_branches(shape: Shape, versions: [Version], ties: [Ties]) -> List<Branch> {
+fn list_branches(
+  shape: Shape,
+  versions: [Version],
+  ties: [Ties],
+  weighting: Weighting,
+) -> List<Branch> {
   require shape.parents.size == versions.size
   require every node in 1..versions.size { shape.parents[node] < node }
 
@@ -373,7 +386,9 @@ fn list_branches(shape: Shape, versions: [Version], ties: [Ties]) -> List<Branch
   for to in 1..versions.size {
     from = shape.parents[to]
     changes = changes_between(versions[from].wording, versions[to].wording, ties[to].forced)
-    branches.push(Branch { from, to, changes })
+    support =
+      changes.sum(change => if change.is_certain { weighting.weights[change.place] } else { 0 })
+    branches.push(Branch { from, to, changes, support, is_weak: support < weighting.threshold })
   }
 
   branches

@@ -152,6 +152,7 @@ test "equal weights only scale the result" (seed: u32) {
   weight = [1, 3, 1000][seed % 3]
   var expected = copy found
   expected.cost *= weight
+  for edit branch in expected.branches { branch.support *= weight }
   weights = witnesses[0].wording.map(_ => weight)
   threshold = if weights.is_empty() { 1 } else { each(1, weight) }
   expect reconstruct(witnesses, Options { ..options, weights, threshold }) == expected
@@ -230,6 +231,18 @@ fn expect_certain_changes(run: Solved) {
   }
 }
 
+fn expect_supports(run: Solved) {
+  Solved { options, found, .. } = run
+  for branch in found.branches {
+    certain = branch.changes.filter(change => change.is_certain)
+    expect branch.support == certain.sum(change => weight_at(options.weights, change.place))
+    expect branch.is_weak == (branch.support < options.threshold)
+    if branch.is_weak {
+      expect certain.all(change => options.weights[change.place] < options.threshold)
+    }
+  }
+}
+
 test "a loose copy fits just the versions that could have its wording, or be its source" (
   seed: u32,
 ) {
@@ -274,6 +287,7 @@ fn expect_every_rule(run: Solved) {
   expect_conflicts(run)
   expect_doubts(run)
   expect_certain_changes(run)
+  expect_supports(run)
   expect_loose_copies(run)
 }
 

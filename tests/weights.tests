@@ -15,6 +15,16 @@ fn share_lost_source(found: Stemma, a: Str, b: Str) -> Bool {
   sources[0] is some(source) and sources[1] == source and found.versions[source].copies == []
 }
 
+// Each branch as in "AC 3 weak", by the copies that it leads to, or * for a lost ancestor.
+fn supports(found: Stemma) -> List<Text> {
+  found.branches
+    .map(branch => {
+      names = found.versions[branch.to].copies.join("")
+      "{if names == "" { "*" } else { names[..] }} {branch.support}{if branch.is_weak { " weak" } else { "" }}"
+    })
+    .sorted()
+}
+
 // A shares one error with B, and two spellings with C.
 const spellings: List<Text> = ["O ------", "A essa--", "B e---b-", "C -ss--c"]
 const damaged_original: List<Text> = ["O ?--", "A ax-", "B b-y"]
@@ -23,6 +33,7 @@ test "one shared error outweighs two shared spellings, though it takes more chan
   found = weighed(spellings, [5, 1, 1, 5, 5, 1], 5)
   expect share_lost_source(found, "A", "B")
   expect found.change_count == 8 and found.cost == 20
+  expect supports(found) == ["* 5", "A 7", "B 5", "C 3 weak"]
   expect found.conflicts.map(it => (it.place, it.extra_changes)) == [(1, 1), (2, 1)]
 }
 
@@ -31,17 +42,21 @@ test "with no weights or equal ones, the two spellings win" {
   expect share_lost_source(plain, "A", "C") and tripled.versions == plain.versions
   expect plain.change_count == 7 and plain.cost == 7
   expect tripled.change_count == 7 and tripled.cost == 21
+  expect supports(plain) == ["* 2", "A 2", "B 2", "C 1"]
+  expect supports(tripled) == ["* 6", "A 6", "B 6", "C 3"]
 }
 
-test "a change that isn't certain costs its weight" {
+test "a change that isn't certain costs its weight, but adds no support" {
   found = weighed(damaged_original, [9, 2, 3], 3)
   expect found.change_count == 3 and found.cost == 14
+  expect supports(found) == ["A 2 weak", "B 3"]
 }
 
 test "a shared gap draws no copies together, however heavy its place" {
   found = weighed(["O ----", "A ?aa-", "B ?--b", "C caa-", "D ---b"], [1000, 1, 1, 1])
   expect found.change_count == 4 and found.cost == 1003
   expect found.versions.map(it => it.copies.join("")).sorted() == ["AC", "BD", "O"]
+  expect supports(found) == ["AC 1002", "BD 1"]
   expect found.branches.map(it => it.from) == [0, 0]
 }
 
