@@ -4,7 +4,8 @@ part of stemma
 // by its position in `versions`. Quotes, backslashes, line breaks and control characters in names
 // and wordings are escaped.
 pub fn Stemma.report(self) -> Text {
-  count = @change_count.with_noun("change", "changes")
+  var count = @change_count.with_noun("change", "changes")
+  if @is_weighed { count.add(" costing {@cost}") }
   var out = match @root {
     some(root) => "{count}, with the root at {@label(root)}.\n"
     none => "{count}. There's no root, so any branch may run the other way.\n"
@@ -25,7 +26,7 @@ pub fn Stemma.report(self) -> Text {
     "Likely wording in ancestors' gaps",
     damaged.map(i => "{@label(i)}: {@versions[i].supplied_text()}"),
   )
-  add_section(edit out, "Places that contradict the tree", @conflicts.map(it => @conflict_text(it)))
+  add_section(edit out, "Places that contradict the tree", @conflict_lines())
   add_section(
     edit out,
     "Copies that seem to mix two sources",
@@ -58,9 +59,12 @@ fn Stemma.add_outline(self, edit out: Text) {
     is_last = last_child[branch.from] == branch.to
     supplied = Set.of(@versions[branch.to].supplied)
     changes = branch.changes.map(it => change_text(it, supplied.has(it.place))).join(", ")
-    out.add(
-      "{margins[branch.from]}{if is_last { "└─" } else { "├─" }} {@label(branch.to)}: {changes}\n"
-    )
+    var label = @label(branch.to)
+    if @is_weighed {
+      label.add(" (support {branch.support}{if branch.is_weak { ", weak" } else { "" }})")
+    }
+
+    out.add("{margins[branch.from]}{if is_last { "└─" } else { "├─" }} {label}: {changes}\n")
     margins[branch.to] = margins[branch.from] + if is_last { "   " } else { "│  " }
   }
 }
@@ -84,6 +88,14 @@ fn Version.likely_words(self) -> List<Text> {
 fn Version.supplied_text(self) -> Text {
   words = @likely_words()
   @supplied.map(place => "#{place} {words[place]}").join(", ")
+}
+
+// Each significant place gets a line, and the minor ones share the last.
+fn Stemma.conflict_lines(self) -> List<Text> {
+  var lines = @conflicts.filter(it => not it.is_minor).map(it => @conflict_text(it))
+  minor = @conflicts.filter(it => it.is_minor).map(it => it.place)
+  if not minor.is_empty() { lines.push("Minor places: {places_text(minor)}") }
+  lines
 }
 
 fn Stemma.conflict_text(self, conflict: Conflict) -> Text {

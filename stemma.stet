@@ -63,6 +63,8 @@ pub data Stemma {
   change_count: Size,
   // The total weight of those changes, which is the least that this tree allows.
   cost: Int,
+  // Whether weights were given. The report only shows the cost and the supports if they were.
+  is_weighed: Bool,
   conflicts: List<Conflict>,
   // These are judged on the significant places alone, each counting once. The clearest comes first.
   // The copies are still on the tree, and may bend it.
@@ -118,6 +120,8 @@ pub data Conflict {
   extra_changes: Size,
   // The positions in `branches` of those that change it.
   branches: List<Size>,
+  // This is true if the place weighs less than the threshold.
+  is_minor: Bool = false,
 }
 
 // A copy that could just as well stand at other versions, or have been copied from them, usually
@@ -170,7 +174,7 @@ pub fn reconstruct(witnesses: [Witness], options: Options = Options {}) -> Stemm
   versions = word_versions(shape, collation, ties)
   branches = list_branches(shape, versions, ties, weighting)
   root: Size? = if options.origin is :unknown { none } else { 0 }
-  conflicts = find_conflicts(branches, collation)
+  conflicts = find_conflicts(branches, collation, weighting)
   found = Stemma {
     versions,
     root,
@@ -179,6 +183,7 @@ pub fn reconstruct(witnesses: [Witness], options: Options = Options {}) -> Stemm
     loose: find_loose(collation, ties),
     change_count: branches.sum(branch => branch.changes.size),
     cost: branches.sum(branch => branch.changes.sum(change => weighting.weights[change.place])),
+    is_weighed: not options.weights.is_empty(),
     branches,
   }
 
@@ -410,7 +415,11 @@ fn changes_between(before: [Text?], after: [Text?], forced: [Size]) -> List<Chan
   changes
 }
 
-fn find_conflicts(branches: [Branch], collation: Collation) -> List<Conflict> {
+fn find_conflicts(
+  branches: [Branch],
+  collation: Collation,
+  weighting: Weighting,
+) -> List<Conflict> {
   var changed_on = List.filled(collation.places.size, List<Size>())
   for i, branch in branches {
     for change in branch.changes { changed_on[change.place].push(i) }
@@ -424,6 +433,7 @@ fn find_conflicts(branches: [Branch], collation: Collation) -> List<Conflict> {
         place,
         extra_changes: changing.size - unavoidable,
         branches: changing,
+        is_minor: weighting.is_minor(place),
       })
     }
   }

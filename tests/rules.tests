@@ -154,6 +154,7 @@ test "equal weights only scale the result" (seed: u32) {
   expected.cost *= weight
   for edit branch in expected.branches { branch.support *= weight }
   weights = witnesses[0].wording.map(_ => weight)
+  expected.is_weighed = not weights.is_empty()
   threshold = if weights.is_empty() { 1 } else { each(1, weight) }
   expect reconstruct(witnesses, Options { ..options, weights, threshold }) == expected
 }
@@ -188,14 +189,17 @@ test "the conflicts are the places that need more changes than any tree would" (
 }
 
 fn expect_conflicts(run: Solved) {
-  Solved { witnesses, found, tree, .. } = run
+  Solved { witnesses, options, found, tree } = run
   var expected = List<Conflict>()
   for place in 0..witnesses[0].wording.size {
     extra_changes = tree.fewest_changes_at(place) - max(tree.wordings_at(place).size - 1, 0)
     branches = List<Size>
       .filled_by(found.branches.size, i => i)
       .filter(i => found.branches[i].changes.any(change => change.place == place))
-    if extra_changes > 0 { expected.push(Conflict { place, extra_changes, branches }) }
+    is_minor = weight_at(options.weights, place) < options.threshold
+    if extra_changes > 0 {
+      expected.push(Conflict { place, extra_changes, branches, is_minor })
+    }
   }
 
   expect found.conflicts == expected

@@ -28,6 +28,7 @@ fn supports(found: Stemma) -> List<Text> {
 // A shares one error with B, and two spellings with C.
 const spellings: List<Text> = ["O ------", "A essa--", "B e---b-", "C -ss--c"]
 const damaged_original: List<Text> = ["O ?--", "A ax-", "B b-y"]
+const shared_gap: List<Text> = ["O ----", "A ?aa-", "B ?--b", "C caa-", "D ---b"]
 
 test "one shared error outweighs two shared spellings, though it takes more changes" {
   found = weighed(spellings, [5, 1, 1, 5, 5, 1], 5)
@@ -53,11 +54,85 @@ test "a change that isn't certain costs its weight, but adds no support" {
 }
 
 test "a shared gap draws no copies together, however heavy its place" {
-  found = weighed(["O ----", "A ?aa-", "B ?--b", "C caa-", "D ---b"], [1000, 1, 1, 1])
+  found = weighed(shared_gap, [1000, 1, 1, 1])
   expect found.change_count == 4 and found.cost == 1003
   expect found.versions.map(it => it.copies.join("")).sorted() == ["AC", "BD", "O"]
   expect supports(found) == ["AC 1002", "BD 1"]
   expect found.branches.map(it => it.from) == [0, 0]
+}
+
+test "the report gives the cost and the supports, and puts minor conflicts on one line" {
+  expect weighed(spellings, [5, 1, 1, 5, 5, 1], 5).report() == """
+    8 changes costing 20, with the root at O.
+
+    O
+    ├─ [lost 1] (support 5): #0 "-" → "e"
+    │  ├─ A (support 7): #1 "-" → "s", #2 "-" → "s", #3 "-" → "a"
+    │  └─ B (support 5): #4 "-" → "b"
+    └─ C (support 3, weak): #1 "-" → "s", #2 "-" → "s", #5 "-" → "c"
+
+    Lost ancestors:
+      [lost 1]: "e", "-", "-", "-", "-", "-"
+
+    Places that contradict the tree:
+      Minor places: #1 #2
+
+    """
+}
+
+test "the report shows weights just if they were given, even if they're all 1" {
+  plain = weighed(spellings, []).report()
+  expect plain.starts_with("7 changes, with the root at O.\n") and not plain.contains("support")
+  weight = each(1, 3)
+  report = weighed(spellings, List.filled(6, weight)).report()
+  expect report.starts_with("7 changes costing {7 * weight}, with")
+    and report.count("(support") == 4
+  expect report
+      .replace(" costing {7 * weight}", "")
+      .replace(" (support {weight})", "")
+      .replace(" (support {2 * weight})", "")
+    == plain
+}
+
+test "the support follows the whole label, in plain digits" {
+  uncertain = weighed(damaged_original, [9, 2, 3], 3).report().lines()
+  expect uncertain.any(it => it.ends_with(`─ A (support 2, weak): #1 "-" → "x"`))
+  expect uncertain.any(
+    it => it.ends_with(`─ B (support 3): #0 "a" → "b" (or elsewhere), #2 "-" → "y"`)
+  )
+
+  heavy = weighed(shared_gap, [1000, 1, 1, 1]).report()
+  expect heavy.starts_with("4 changes costing 1003, with")
+  expect heavy.contains("─ A = C (support 1002): ") and heavy.contains("─ B = D (support 1): ")
+}
+
+test "with no root the report has the cost too, and minor conflicts come last" {
+  found = weighed(["A aaa", "B abb", "C baa", "D bbb"], [9, 5, 1], 5)
+  expect found.branches.map(it => it.support).sorted() == [6, 6, 9]
+  for branch in found.branches {
+    ends = (found.versions[branch.from].copies + found.versions[branch.to].copies).sorted().join("")
+    expect (branch.support == 6) == (ends == "AB" or ends == "CD")
+  }
+
+  report = found.report()
+  lines = report.lines()
+  expect lines[0] == "5 changes costing 21. There's no root, so any branch may run the other way."
+  [title, significant, minor] = lines.last_items(3) else panic("the report is longer than that")
+  expect title == "Places that contradict the tree:" and minor == "  Minor places: #2"
+  expect significant.starts_with("  #1: 1 extra, among") and not significant.contains("support")
+  expect weighed(["A aaa", "B abb", "C baa", "D bbb"], [9, 1, 5], 5)
+    .report()
+    .ends_with("\n  Minor places: #1\n")
+}
+
+test "an original with no significant wording is accepted, and a weak branch stays" {
+  expect weighed(["O -??", "A -ab", "B sab"], [1, 5, 5], 5).report() == """
+    1 change costing 1, with the root at A = O.
+
+    A = O
+    └─ B (support 1, weak): #0 "-" → "s"
+
+    """
 }
 
 // One place weighs 1, and the rest 5.
