@@ -159,6 +159,21 @@ pub simd fn Packing.cost_to_attach(
   far: [Bits],
   limit: Int,
 ) -> Int {
+  require near.size == piece.size, far.size == piece.size
+
+  if not @extra_weight.is_empty() { return @weigh_misfits(piece, near, far, limit) }
+  var start: Size = 0, cost = 0
+  for width in @widths {
+    cost += count_bits(misfits_in(piece, near, far, start, start + width))
+    if cost >= limit { break }
+    start += width
+  }
+
+  cost
+}
+
+// This has its own loop, since sharing one slows a search with no weights.
+simd fn Packing.weigh_misfits(self, piece: [Bits], near: [Bits], far: [Bits], limit: Int) -> Int {
   var start: Size = 0, cost = 0
   for block, width in @widths {
     cost += @weight_of(misfits_in(piece, near, far, start, start + width), block)
