@@ -1,5 +1,6 @@
-// Reconstructs a large made-up family, and checks it against the true history. It takes the number
-// of copies and of places as arguments, so that it can also be used for timing.
+// Reconstructs a large made-up family, without weights and with them, and checks it against the
+// true history. It takes the number of copies and of places as arguments, so that it can also be
+// used for timing.
 import random
 import stemma { Options, Witness, reconstruct }
 
@@ -46,11 +47,19 @@ fn size_argument(position: Int, usual: Size) -> Size {
 fn main() {
   (copies, places) = (size_argument(0, 200), size_argument(1, 1000))
   witnesses = make_family(copies, places)
+  Console.print("{copies} copies, {places} places")
+  options = Options { origin: :original("0") }
+  check(witnesses, options)
+
+  var rng = random.new(2)
+  weights = witnesses[0].wording.map(_ => rng.between(1, 1000))
+  check(witnesses, Options { ..options, weights, threshold: 100 })
+}
+
+fn check(witnesses: [Witness], options: Options) {
   start = Clock.monotonic()
-  tree = reconstruct(witnesses, Options { origin: :original("0") })
-  Console.print(
-    "{copies} copies, {places} places: {tree.change_count} changes in {Clock.monotonic() - start}"
-  )
+  tree = reconstruct(witnesses, options)
+  Console.print("{tree.change_count} changes costing {tree.cost} in {Clock.monotonic() - start}")
 
   if witnesses.any(it => tree.version_of(it.name) is none) {
     fail Wrong { what: "a copy is missing" }
