@@ -75,6 +75,46 @@ spec fn has_fewest_changes(found: Stemma, witnesses: [Witness], places: Int) -> 
     }
 }
 
+// Says that the cost is what the returned wordings cost, and that no others on this tree cost less.
+spec fn has_least_cost(found: Stemma, witnesses: [Witness], weights: [Int], places: Int) -> Bool {
+  found.cost == cost_needed(found.branches, found.versions.map(it => it.wording), weights, places)
+    and every other: [List<Text?>] {
+      if could_all_read(found.versions, other, witnesses) {
+        found.cost <= cost_needed(found.branches, other, weights, places)
+      }
+    }
+}
+
+// What the tree would cost if its versions had these wordings.
+spec fn cost_needed(
+  branches: [Branch],
+  wordings: [List<Text?>],
+  weights: [Int],
+  places: Int,
+) -> Int {
+  branches.sum(branch => branch_cost(branch, wordings, weights, places))
+}
+
+spec fn branch_cost(branch: Branch, wordings: [List<Text?>], weights: [Int], places: Int) -> Int {
+  range_list(0, places).sum(at => change_cost(branch, wordings, weights, at))
+}
+
+spec fn change_cost(branch: Branch, wordings: [List<Text?>], weights: [Int], place: Int) -> Int {
+  if differs(branch, wordings, place) { weight_at(weights, place) } else { 0 }
+}
+
+spec fn total_weight(changes: [Change], weights: [Int]) -> Int {
+  changes.sum(change => weight_at(weights, change.place))
+}
+
+spec fn shows_support(branch: Branch, weights: [Int], threshold: Int) -> Bool {
+  branch.support == branch.changes.sum(change => if change.is_certain {
+    weight_at(weights, change.place)
+  } else {
+    0
+  }) and branch.is_weak == (branch.support < threshold)
+}
+
 // Says that each branch has a change, and that any wordings which make its ends alike need more.
 spec fn needs_every_branch(found: Stemma, witnesses: [Witness], places: Int) -> Bool {
   (every branch in found.branches { not branch.changes.is_empty() })
@@ -147,6 +187,12 @@ spec fn is_fairly_flagged(mixture: Mixture, witnesses: [Witness], options: Optio
       :unknown => true
       :original(name) | :outsider(name) => not mixture.copies.has(name)
     }
+}
+
+spec fn cites_no_minor_place(mixture: Mixture, options: Options) -> Bool {
+  every source in mixture.sources {
+    every at in source.places { weight_at(options.weights, at) >= options.threshold }
+  }
 }
 
 // Says that a source's inferred places are just those of its places that aren't shared.

@@ -16,7 +16,7 @@ import ./core/packed { pack }
 import ./core/search { search }
 import ./core/shape { Shape }
 import ./core/ties { Ties, find_ties }
-import ./core/weighting { Weighting, weigh }
+import ./core/weighting { Weighting, can_weigh, weigh, weight_at }
 
 // One surviving copy: `Witness { name: "A", wording: ["salt", none, "1 hour"] }`. The wording has
 // an item for each place, which is none for a gap. Write "" where a copy leaves something out.
@@ -130,7 +130,9 @@ pub data Loose { name: Text, also_fits: List<Size> }
 
 // Finds a tree that explains the copies at a low cost. The order of the copies doesn't matter.
 pub fn reconstruct(witnesses: [Witness], options: Options = Options {}) -> Stemma fails Problem {
-  claim succeeds == is_usable(witnesses, options.origin)
+  claim succeeds
+    == (is_usable(witnesses, options.origin)
+      and can_weigh(witnesses[0].wording.size, options.weights, options.threshold))
   claim if succeeds { is_one_tree(result.branches, result.versions) }
   claim if succeeds { has_each_copy_once(result.versions, witnesses) }
   claim if succeeds {
@@ -156,13 +158,27 @@ pub fn reconstruct(witnesses: [Witness], options: Options = Options {}) -> Stemm
   }
 
   claim if succeeds {
+    result.cost == result.branches.sum(branch => total_weight(branch.changes, options.weights))
+  }
+
+  claim if succeeds {
+    has_least_cost(result, witnesses, options.weights, witnesses[0].wording.size)
+  }
+
+  claim if succeeds {
+    every branch in result.branches { shows_support(branch, options.weights, options.threshold) }
+  }
+
+  claim if succeeds {
     every branch in result.branches { is_accurate(branch, result.versions) }
   }
 
   claim if succeeds { (result.root is none) == (options.origin is :unknown) }
   claim if succeeds { is_rooted_by(result, options.origin) }
   claim if succeeds {
-    every mixture in result.mixtures { is_fairly_flagged(mixture, witnesses, options) }
+    every mixture in result.mixtures {
+      is_fairly_flagged(mixture, witnesses, options) and cites_no_minor_place(mixture, options)
+    }
   }
 
   collation = collate(witnesses)
@@ -182,7 +198,7 @@ pub fn reconstruct(witnesses: [Witness], options: Options = Options {}) -> Stemm
     mixtures,
     loose: find_loose(collation, ties),
     change_count: branches.sum(branch => branch.changes.size),
-    cost: branches.sum(branch => branch.changes.sum(change => weighting.weights[change.place])),
+    cost: total_cost(branches, weighting),
     is_weighed: not options.weights.is_empty(),
     branches,
   }
@@ -190,6 +206,8 @@ pub fn reconstruct(witnesses: [Witness], options: Options = Options {}) -> Stemm
   proof copies_keep_their_words(found.versions, shape, collation, witnesses)
   proof supplied_in_the_copies(found.versions, shape, collation, witnesses)
   proof count_is_fewest(found, shape, collation, witnesses)
+  proof weights_are_as_given(found.branches, weighting, options, collation.places.size)
+  proof cost_is_least(found, options.weights, shape, collation, witnesses)
   proof outsider_is_placed(found.branches, found.versions, shape, collation, options.origin)
   proof evidence_is_in_the_copies(found.mixtures, collation, witnesses, options)
 
@@ -209,6 +227,8 @@ fn find_guide(collation: Collation, origin: Origin) -> Size? {
     }
   }
 
+  claim if succeeds { is_guide(result, collation, origin) }
+
   match origin {
     :unknown => none
     :original(name) | :outsider(name) => collation.find_guide(name)
@@ -221,11 +241,14 @@ fn find_shape(
   weighting: Weighting,
   options: Options,
 ) -> (Shape, List<Mixture>) {
-  proved require collation.is_numbered()
+  proved require collation.is_numbered() and is_guide(guide, collation, options.origin)
+  proved require can_weigh(collation.places.size, options.weights, options.threshold)
+  proved require weighting.is_of(collation.places.size, options.weights, options.threshold)
 
   claim result.0.is_tree_of(collation.names.size)
   claim hangs_from(result.0, collation, options.origin)
   claim are_fair(result.1, collation, options)
+  claim every mixture in result.1 { cites_no_minor_place(mixture, options) }
 
   if collation.names.size == 1 { return (Shape { parents: [0], homes: [0] }, []) }
   Options { origin, attempts, seed, min_mixture_saving, .. } = options
@@ -246,6 +269,11 @@ fn find_shape(
 
 // Returns the collapsed tree, with its root on top. One that has no root hangs from its middle.
 fn finish_shape(draft: Draft, collation: Collation, guide: Size?, origin: Origin) -> Shape {
+  proved require draft.packing.rows.size == collation.names.size
+    and is_guide(guide, collation, origin)
+
+  claim result.is_tree_of(collation.names.size) and hangs_from(result, collation, origin)
+
   full = draft.with_silent_copies().shape()
   match (origin, guide) {
     (:original(_), some(original)) =>
@@ -386,6 +414,9 @@ fn list_branches(
 
   claim every branch in result { is_accurate(branch, versions) }
   claim if versions.size > 0 { follows(result, shape.parents) }
+  claim every branch in result {
+    shows_support(branch, weighting.weights, weighting.threshold)
+  }
 
   var branches = List<Branch>()
   for to in 1..versions.size {
@@ -413,6 +444,12 @@ fn changes_between(before: [Text?], after: [Text?], forced: [Size]) -> List<Chan
   }
 
   changes
+}
+
+fn total_cost(branches: [Branch], weighting: Weighting) -> Int {
+  claim result == branches.sum(branch => total_weight(branch.changes, weighting.weights))
+
+  branches.sum(branch => branch.changes.sum(change => weighting.weights[change.place]))
 }
 
 fn find_conflicts(

@@ -76,6 +76,11 @@ pub spec fn Collation.is_numbered(self) -> Bool {
   @names.all_distinct(name => name) and every place in @places { place.is_numbered(@names.size) }
 }
 
+// Says that there's some wording at a place.
+pub spec fn Collation.is_legible(self, at: Size) -> Bool {
+  at < @places.size and not @places[at].wordings.is_empty()
+}
+
 // Says that the collation has this copy under this number.
 pub spec fn Collation.has_copy(self, number: Int, witness: Witness) -> Bool {
   0 <= number < @names.size

@@ -111,6 +111,8 @@ pub fn Draft.move_beside_any(edit self, witness: Size, others: [Size]) -> Bool {
 // Returns a tree that needs no more changes, in which each of these offshoots is joined to the next
 // wherever that's free, and the piece that each join makes. It's none if they all stay apart.
 pub fn Draft.gathered(self, offshoots: [End]) -> (Draft, List<End>)? {
+  claim if result is some((draft, _)) { identical(draft.packing, @packing) }
+
   var group = try offshoots.first()
   var draft = copy self, groups = List<End>()
   for next in offshoots[1..] {

@@ -43,7 +43,8 @@ pub spec fn is_alike(collation: Collation, group: [Text], other: Text, at: Size)
 
 spec fn is_true_of(source: Source, group: [Text], collation: Collation) -> Bool {
   (every at in source.inferred { source.places.has(at) }) and every at in source.places {
-    source.inferred.has(at) != is_alike(collation, group, source.nearest_copy, at)
+    collation.is_legible(at)
+      and source.inferred.has(at) != is_alike(collation, group, source.nearest_copy, at)
   }
 }
 
@@ -120,7 +121,7 @@ pub fn find_mixtures(
   min_saving: Int,
 ) -> List<Mixture> {
   require min_saving >= 1
-  proved require collation.is_numbered()
+  proved require collation.is_numbered() and tree.packing.is_from(collation)
 
   claim every mixture in result { is_fair(mixture, collation, guide, min_saving) }
 
@@ -128,6 +129,7 @@ pub fn find_mixtures(
   fragments = settle_fragments(edit draft, collation)
   inquiry = Inquiry { guide, min_saving, family_size: draft.copies().size, fragments }
   loop {
+    invariant draft.packing.is_from(collation)
     invariant every mixture in mixtures { is_fair(mixture, collation, guide, min_saving) }
     invariant every held in set_aside { is_fair(held.1, collation, guide, min_saving) }
 
@@ -175,7 +177,9 @@ fn settle_fragments(edit draft: Draft, collation: Collation) -> Set<Size> {
 // its sources. But copies that come from one version there can branch off one by one at no more
 // cost, and then they aren't a piece. So they're also tried on a tree where they hang together.
 fn survey_with_ties(take draft: Draft, inquiry: Inquiry, collation: Collation) -> Survey? {
-  claim if result is some(found) { inquiry.allows(found.best) }
+  claim if result is some(found) {
+    inquiry.allows(found.best) and identical(found.draft.packing, draft.packing)
+  }
 
   pieces = draft.ends()
   var found = try survey(draft, pieces, inquiry, collation)
@@ -197,7 +201,9 @@ fn Survey.offshoots(self) -> List<End> {
 
 // Returns none if none of these pieces is a suspect.
 fn survey(take tree: Draft, pieces: [End], inquiry: Inquiry, collation: Collation) -> Survey? {
-  claim if result is some(found) { inquiry.allows(found.best) }
+  claim if result is some(found) {
+    inquiry.allows(found.best) and identical(found.draft.packing, tree.packing)
+  }
 
   var draft = tree
   background = measure_background(draft, collation)
@@ -388,7 +394,7 @@ fn Suspect.is_chance(self, rate: F64, family_size: Size) -> Bool {
 }
 
 fn describe(suspect: Suspect, suspects: [Suspect], draft: Draft, collation: Collation) -> Mixture {
-  proved require collation.is_numbered()
+  proved require collation.is_numbered() and draft.packing.is_from(collation)
 
   claim result.changes_saved == suspect.trial.saved and suspect.is_named(result.copies, collation)
   claim every source in result.sources { is_true_of(source, result.copies, collation) }
@@ -448,7 +454,7 @@ fn describe_source(
   draft: Draft,
   collation: Collation,
 ) -> Source {
-  proved require collation.is_numbered()
+  proved require collation.is_numbered() and draft.packing.is_from(collation)
 
   claim every names: [Text] {
     if suspect.is_named(names, collation) { is_true_of(result, names, collation) }

@@ -35,9 +35,14 @@ pub data Packing {
   silent: Set<Size>,
 }
 
+// Says that some copy has wording at each packed place.
+pub spec fn Packing.is_from(self, collation: Collation) -> Bool {
+  every at in @places { collation.is_legible(at) }
+}
+
 // `weights` has one for each place. Without it, every place weighs 1.
 pub fn pack(collation: Collation, weights: [Int] = []) -> Packing {
-  claim result.rows.size == collation.names.size
+  claim result.rows.size == collation.names.size and result.is_from(collation)
 
   shared = collation.places.map(place => count_shared(place))
 
@@ -104,6 +109,8 @@ fn digit_masks(numbers: [Int]) -> List<Mask> {
 
 // Counts the wordings that several copies have. Being the commonest, they have the lowest numbers.
 fn count_shared(place: Place) -> Size {
+  claim result <= place.wordings.size
+
   var counts = List.filled(place.wordings.size, 0)
   for reading in place.readings {
     if reading is some(wording) { counts[wording] += 1 }

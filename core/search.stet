@@ -8,7 +8,7 @@ import ./packed { Packing }
 pub fn search(packing: Packing, attempts: Int, seed: Int) -> Draft {
   require packing.rows.size >= 2, attempts >= 1
 
-  claim result.packing.rows.size == packing.rows.size
+  claim identical(result.packing, packing)
 
   var rng = random.new(seed)
   var best = attempt(packing, edit rng)

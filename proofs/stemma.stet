@@ -4,7 +4,8 @@ part of stemma
 //
 // The count is the fewest for three reasons. Any texts at a place can be numbered without adding a
 // change, so the cheapest numbers give the cheapest texts. The changes that the branches list can
-// be counted place by place instead. And a total is least when each of its parts is.
+// be counted place by place instead. And a total is least when each of its parts is. The cost is
+// the least for the same reasons.
 
 // Says that the versions name the first `end` copies, each at its home, and no others.
 spec fn lists_copies(versions: [Version], shape: Shape, collation: Collation, end: Int) -> Bool {
@@ -275,7 +276,13 @@ proof fn supplied_in_the_copies(
 }
 
 // The first `listed` changes are all those before the place `end`.
-proof fn differences_are_counted(branch: Branch, wordings: [List<Text?>], listed: Int, end: Int) {
+proof fn differences_are_counted(
+  branch: Branch,
+  wordings: [List<Text?>],
+  weights: [Int],
+  listed: Int,
+  end: Int,
+) {
   require 0 <= listed <= branch.changes.size, end >= 0
   require every j in 0..listed {
     every i in 0..j { branch.changes[i].place < branch.changes[j].place }
@@ -294,11 +301,14 @@ proof fn differences_are_counted(branch: Branch, wordings: [List<Text?>], listed
   decreases end
 
   claim listed == range_list(0, end).count(at => differs(branch, wordings, at))
+  claim total_weight(branch.changes[..listed], weights)
+    == branch_cost(branch, wordings, weights, end)
 
   if end > 0 {
     differences_are_counted(
       branch,
       wordings,
+      weights,
       listed - Int(differs(branch, wordings, end - 1)),
       end - 1,
     )
@@ -309,6 +319,7 @@ proof fn changes_add_up(
   branches: [Branch],
   versions: [Version],
   witnesses: [Witness],
+  weights: [Int],
   places: Int,
 ) {
   require every branch in branches { is_accurate(branch, versions) }
@@ -318,12 +329,15 @@ proof fn changes_add_up(
 
   claim branches.sum(branch => branch.changes.size)
     == changes_needed(branches, versions.map(it => it.wording), places)
+  claim branches.sum(branch => total_weight(branch.changes, weights))
+    == cost_needed(branches, versions.map(it => it.wording), weights, places)
 
   wordings = versions.map(it => it.wording)
   prove every branch in branches {
     branch.changes.size == range_list(0, places).count(at => differs(branch, wordings, at))
+      and total_weight(branch.changes, weights) == branch_cost(branch, wordings, weights, places)
   } by {
-    differences_are_counted(branch, wordings, branch.changes.size, places)
+    differences_are_counted(branch, wordings, weights, branch.changes.size, places)
   }
 }
 
@@ -396,6 +410,10 @@ proof fn no_wordings_are_cheaper(
 
   claim changes_needed(branches, versions.map(it => it.wording), collation.places.size)
     <= changes_needed(branches, other, collation.places.size)
+  claim every at in 0..collation.places.size {
+    changes_at(branches, versions.map(it => it.wording), at) <= changes_at(branches, other, at)
+  }
+
   claim if has_idle_branch(branches, other, collation.places.size)
       and every node in 1..shape.parents.size { is_supported(shape, collation, node) } {
     changes_needed(branches, versions.map(it => it.wording), collation.places.size)
@@ -441,7 +459,7 @@ proof fn count_is_fewest(found: Stemma, shape: Shape, collation: Collation, witn
   claim needs_every_branch(found, witnesses, places)
 
   copies_keep_their_words(versions, shape, collation, witnesses)
-  changes_add_up(branches, versions, witnesses, places)
+  changes_add_up(branches, versions, witnesses, [], places)
   prove every other: [List<Text?>] {
     if could_all_read(versions, other, witnesses) {
       found.change_count + Int(has_idle_branch(branches, other, places))
@@ -452,6 +470,114 @@ proof fn count_is_fewest(found: Stemma, shape: Shape, collation: Collation, witn
   }
 
   prove not has_idle_branch(branches, versions.map(it => it.wording), places)
+}
+
+proof fn weights_are_as_given(
+  branches: [Branch],
+  weighting: Weighting,
+  options: Options,
+  places: Int,
+) {
+  require can_weigh(places, options.weights, options.threshold)
+  require weighting.is_of(places, options.weights, options.threshold)
+
+  claim branches.sum(branch => total_weight(branch.changes, weighting.weights))
+    == branches.sum(branch => total_weight(branch.changes, options.weights))
+
+  prove every branch in branches {
+    total_weight(branch.changes, weighting.weights) == total_weight(branch.changes, options.weights)
+  }
+}
+
+proof fn cost_by_place(branches: [Branch], wordings: [List<Text?>], weights: [Int], places: Int) {
+  claim cost_needed(branches, wordings, weights, places)
+    == range_list(0, places).sum(at => weight_at(weights, at) * changes_at(branches, wordings, at))
+
+  prove every at in 0..places {
+    branches.sum(branch => change_cost(branch, wordings, weights, at))
+      == weight_at(weights, at) * changes_at(branches, wordings, at)
+  } by {
+    sum_scaled(
+      branches,
+      weight_at(weights, at),
+      branch => Int(differs(branch, wordings, at)),
+      branch => change_cost(branch, wordings, weights, at),
+    )
+  }
+
+  sum_by_rows_or_columns(
+    branches,
+    range_list(0, places),
+    (branch, at) => change_cost(branch, wordings, weights, at),
+    branch => branch_cost(branch, wordings, weights, places),
+    at => weight_at(weights, at) * changes_at(branches, wordings, at),
+  )
+}
+
+// Wordings that have no more changes at any place cost no more, whatever the weights.
+proof fn compare_costs(
+  branches: [Branch],
+  own: [List<Text?>],
+  other: [List<Text?>],
+  weights: [Int],
+  places: Int,
+) {
+  require every weight in weights { weight >= 1 }
+  require every at in 0..places {
+    changes_at(branches, own, at) <= changes_at(branches, other, at)
+  }
+
+  claim cost_needed(branches, own, weights, places) <= cost_needed(branches, other, weights, places)
+
+  cost_by_place(branches, own, weights, places)
+  cost_by_place(branches, other, weights, places)
+  sum_le(
+    range_list(0, places),
+    at => weight_at(weights, at) * changes_at(branches, own, at),
+    at => weight_at(weights, at) * changes_at(branches, other, at),
+  )
+}
+
+proof fn cost_is_least(
+  found: Stemma,
+  weights: [Int],
+  shape: Shape,
+  collation: Collation,
+  witnesses: [Witness],
+) {
+  spec versions = found.versions
+  spec branches = found.branches
+  spec places = collation.places.size
+
+  require collation.is_of(witnesses), lists_copies(versions, shape, collation, collation.names.size)
+  require shape.is_tree_of(collation.names.size), versions.size == shape.parents.size
+  require follows(branches, shape.parents),
+    every branch in branches { is_accurate(branch, versions) }
+  require every at, place in collation.places { is_worded(shape, place, column(versions, at)) }
+  require every version in versions { version.wording.size == places }
+  require every weight in weights { weight >= 1 }
+  require found.cost == branches.sum(branch => total_weight(branch.changes, weights))
+
+  claim has_least_cost(found, witnesses, weights, places)
+
+  copies_keep_their_words(versions, shape, collation, witnesses)
+  changes_add_up(branches, versions, witnesses, weights, places)
+  prove every other: [List<Text?>] {
+    if could_all_read(versions, other, witnesses) {
+      found.cost <= cost_needed(branches, other, weights, places)
+    }
+  } by {
+    no_wordings_are_cheaper(branches, versions, other, shape, collation, witnesses)
+    compare_costs(branches, versions.map(it => it.wording), other, weights, places)
+  }
+}
+
+spec fn is_guide(guide: Size?, collation: Collation, origin: Origin) -> Bool {
+  match origin {
+    :unknown => guide is none
+    :original(name) | :outsider(name) =>
+      guide is some(number) and collation.names.get(number) == name
+  }
 }
 
 spec fn hangs_from(shape: Shape, collation: Collation, origin: Origin) -> Bool {
