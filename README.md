@@ -1,6 +1,6 @@
 # stemma: which copy came from which
 
-A Stet package that reconstructs a likely family tree for the copies of a form, a recipe or a manuscript. You give it each copy's wording at a set of aligned places. It looks for the tree that needs the fewest changes, and flags copies that seem to mix two sources.
+A Stet package that reconstructs a likely family tree for the copies of a form, a recipe or a manuscript. You give it each copy's wording at a set of aligned places. It looks for the tree that needs the fewest changes, or the cheapest ones if you weigh the places, and flags copies that seem to mix two sources.
 
 ## Use it
 Add it to your project with `stet add PATH/TO/THIS/FOLDER local/stemma`.
@@ -41,18 +41,57 @@ demo/main.stet is a longer example, with a mixed copy. Build it with `stet build
 | `attempts` | 10 | How many starts the search makes. More may find a better tree. |
 | `seed` | 0 | Chooses those starts. Another seed may find another tree that's as good. |
 | `min_mixture_saving` | 3 | How many changes a second source has to save before a copy is flagged. |
+| `weights` | `[]` | What a change costs at each place, in order, from 1 to 1,000. With none, every place weighs 1. |
+| `threshold` | 1 | A place that weighs at least this much is **significant**, and any other is **minor**. |
 
 | The `Stemma` that you get | |
 |-|-|
 | `versions` | The points of the tree, each with its `copies` (none for a lost ancestor), its likely `wording`, the `doubts` where that was a tie, and the `supplied` places where it fills those copies' gaps. `version_of(name)` finds a copy's. |
-| `branches` | Each has `from`, `to` and its `changes`. A change that could as well be on another branch isn't `is_certain`. |
+| `branches` | Each has `from`, `to` and its `changes`. A change that could as well be on another branch isn't `is_certain`. A branch's `support` is the total weight of its certain changes, and it `is_weak` if that's below the threshold. |
 | `root` | A position in `versions`, or none. Without a root, a branch may run either way. |
 | `change_count` | The fewest changes that this tree needs. |
-| `conflicts` | The places that contradict the tree. |
+| `cost` | The total weight of those changes. `is_weighed` says whether you gave weights. |
+| `conflicts` | The places that contradict the tree, and whether each `is_minor`. |
 | `mixtures` | The copies that seem to mix two sources, with the evidence for each source. |
 | `loose` | The copies, usually fragments, that would fit elsewhere just as well. |
 
-`reconstruct` fails with a `Problem` if there are no copies, two have one name, their lengths differ, or the origin names a copy that's missing or has only gaps.
+`reconstruct` fails with a `Problem` if there are no copies, two have one name, their lengths differ, or the origin names a copy that's missing or has only gaps. After those, it fails if the number of weights isn't the number of places, if a weight is out of range, or if the threshold is above 1 and no place reaches it.
+
+## Weighing the places
+A dropped line shows kinship, and a spelling hardly does. Here Ann shares a dropped line with Ben, and two spellings with Cal. Without weights she'd go with Cal.
+
+```stet
+copies = [
+  Witness { name: "Gran", wording: ["add salt", "flavour", "yoghurt", "lemon", "3 eggs"] },
+  Witness { name: "Ann", wording: ["", "flavor", "yogurt", "orange", "3 eggs"] },
+  Witness { name: "Ben", wording: ["", "flavour", "yoghurt", "lemon", "2 eggs"] },
+  Witness { name: "Cal", wording: ["add salt", "flavor", "yogurt", "lemon", "3 eggs"] },
+]
+
+options = Options { origin: :original("Gran"), weights: [10, 1, 1, 5, 5], threshold: 5 }
+Console.print(reconstruct(copies, options).report())
+```
+```text
+7 changes costing 24, with the root at Gran.
+
+Gran
+├─ [lost 1] (support 10): #0 "add salt" → ""
+│  ├─ Ann (support 7): #1 "flavour" → "flavor", #2 "yoghurt" → "yogurt", #3 "lemon" → "orange"
+│  └─ Ben (support 5): #4 "3 eggs" → "2 eggs"
+└─ Cal (support 2, weak): #1 "flavour" → "flavor", #2 "yoghurt" → "yogurt"
+
+Lost ancestors:
+  [lost 1]: "", "flavour", "yoghurt", "lemon", "3 eggs"
+
+Places that contradict the tree:
+  Minor places: #1 #2
+```
+The search lowers the cost, even if that takes more changes. A weak branch stays on the tree, and minor places still get their likely wordings. The report only shows the cost and the supports if you give weights.
+
+Mixtures are judged on the significant places alone, each counting once. They're those that you'd get with no weights if every copy had a gap at each minor place.
+
+- **Choosing weights.** Ask how unlikely two scribes are to make the same change apart, or to undo it. A few grades will do, such as 1 for a spelling, 5 for a changed word and 10 for a dropped line. Only the ratios choose the tree, and equal weights give the same one as none. Try other ratios too, and trust the groups that stay.
+- **Choosing the threshold.** Take the weight of the lightest change that you'd cite by itself as a sign of kinship. A weak branch then has no certain change of that kind. But enough minor changes add up to a branch that isn't weak, and can outweigh a significant one, so widen the gap if you have many spellings. A high threshold leaves fewer places to show a mixture.
 
 ## Wording in gaps
 A place is **supplied** at a version if copies stand there, all of them have a gap at that place, and the version has wording for it. That wording was worked out from the tree, and can't be read in those copies. A version's `supplied` lists these places in rising order, and a lost ancestor lists none. Here P has a gap at place 1:
@@ -86,7 +125,7 @@ X: like A at #0 #2 #3 (and a relative of A at #1), but like B at #7 #8 #9
 - A mixture is a hint. In made-up families of 10 to 100 copies, with a few hundred places and five or more slips in each copy, nine in ten lone mixtures of two clearly different copies were found. With few places, or with several mixtures among few copies, most are missed. In the families tried that had no mixture, at most 6 in 100 had a copy flagged.
 - A mixed copy makes its sources look mixed too, so read its `rivals`: any of them may be the true one. Where slips coincide, the true one may not be named at all. That was so for about one flag in 100 in made-up families, and for up to one in ten where the mixed line was nearly half of the family. It can depend on the `seed`, so try a few before you rely on a mixture.
 - A mixed copy stays on the tree and may bend it, so try again without it, as the demo does.
-- On one core, 200 copies of 1,000 places take about 0.3 s, 1,000 copies of 2,000 places 20 s and 250 MB, and 2,000 of those 2 minutes. Large inputs are quicker with fewer `attempts`.
+- On one core, 200 copies of 1,000 places take about 0.3 s, 1,000 copies of 2,000 places 20 s and 250 MB, and 2,000 of those 2 minutes. With unequal weights there's a second search, for the mixtures, and a call takes up to about two and a half times as long, in the same memory. Large inputs are quicker with fewer `attempts`.
 - A place that differs in every copy, such as a form's date, takes memory by the square of the number of copies. With 1,000 copies, 50 such places take 800 MB. They say nothing about the tree, so leave them out.
 
 ## What's proved, and what's only tested
@@ -94,11 +133,13 @@ The proofs go from the text that you give `reconstruct` to the result that you g
 
 **Proved:**
 - `change_count` is exactly the fewest for the returned tree. The returned wordings need that many changes, and no way of wording the lost ancestors and filling the gaps needs fewer. So a gap costs no change.
+- `cost` is the total weight of the listed changes, and no way of wording the lost ancestors and filling the gaps makes the returned tree cost less.
+- A branch's `support` is the total weight of its changes that are marked certain, and it's weak just if that's below the threshold. Which changes are marked is only tested.
 - The branches form one tree. Each copy is on it once, and no other name is. A version has a gap just where every copy has one.
 - Each version's `supplied` has just its supplied places, once each and in rising order. What the report makes of them is only tested.
 - Each branch lists just the places at which its two ends have different wordings, once each, and `change_count` is the total of those lists.
 - The tree has a root exactly when you name an original or an outsider, and the branches lead away from it. An original stands at the root. An outsider that's alone at a tip is one branch from the root, and any other stands at it.
-- Of a source's `places`, those that aren't `inferred` are just the shared ones. The original and the outsider are never flagged, and `changes_saved` is at least your minimum. None of that says that a mixture is found, or that its nearest copies, places, saving and rivals are the right ones.
+- Of a source's `places`, those that aren't `inferred` are just the shared ones. The original and the outsider are never flagged, no minor place is cited, and `changes_saved` is at least your minimum. None of that says that a mixture is found, or that its nearest copies, places, saving and rivals are the right ones.
 - The step that names a mixture's rivals takes only suspects that save at least as many changes as the flagged copy. Counting those savings, and passing the list on to the result, are only tested.
 - `reconstruct` fails just for the reasons given above. Which `Problem` it gives is only tested.
 
@@ -106,14 +147,16 @@ The proofs go from the text that you give `reconstruct` to the result that you g
 - Every branch has a change, and any wordings that make its two ends alike need more changes.
 - Copies that stand together agree, so that each copy's version has that copy's own wording.
 
-**Tested against a slow model** that shares no code with the package. It's tried on thousands of small sets of copies, and on some dozens of larger ones, with up to 30 copies, 800 places or 15 wordings, and with each kind of root:
-- Moving one branch saves no change.
+**Tested against a slow model** that shares no code with the package. It's tried on thousands of small sets of copies, and on some dozens of larger ones, with up to 30 copies, 800 places or 15 wordings, with each kind of root, and with and without weights:
+- Moving one branch never lowers the cost.
 - The conflicts, doubts, certain changes and loose copies are exactly as the model has them.
 - Ties are settled as NOTES.md says: an ancestor's wording, which branch is collapsed first, and where a tree with no root is listed from.
 
 **Only tested, on examples and made-up families,** and not on real manuscripts:
 - Shared gaps change nothing else in the result, and a copy with only gaps fits everywhere and changes no mixture.
-- The order of the copies doesn't matter, and naming a root doesn't alter the number of changes.
+- The order of the copies doesn't matter, and naming a root doesn't alter the cost or the number of changes.
+- No wording at a minor place changes a mixture, and the mixtures are those of the unweighed copies with gaps there.
+- Equal weights change only the cost, the supports and how the report is written.
 - The true history is found, and so are the mixed copies, with their sources, places and rivals. Each place is listed once, in rising order, and there a flagged copy shares its wording with some copy outside its group.
 - A change is marked `(in a gap)` just if it leads to copies that don't have its wording, and the report words every gap that an ancestor's copies leave, unless every copy has it.
 - Names and wordings are escaped in every part of the report, so none adds a line, and different wordings never print alike. Every Unicode character is tried.

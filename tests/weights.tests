@@ -1,5 +1,5 @@
 // Examples of weighed places.
-import stemma { Options, Origin, Problem, Stemma, reconstruct }
+import stemma { Options, Origin, Problem, Stemma, Witness, reconstruct }
 import ../core/samples { witnesses }
 
 // O, if there is one, is the original.
@@ -201,4 +201,32 @@ test "problems with the copies and the origin come before those with the weights
   expect reconstruct(witnesses(["Z ---", "A a"]), options) fails :not_aligned("A", 1, 3)
   expect reconstruct(witnesses(["Z ---", "Z ---"]), options) fails :repeated_name("Z")
   expect reconstruct([], options) fails :no_copies
+}
+
+test "the README's weighed example" {
+  copies = [
+    Witness { name: "Gran", wording: ["add salt", "flavour", "yoghurt", "lemon", "3 eggs"] },
+    Witness { name: "Ann", wording: ["", "flavor", "yogurt", "orange", "3 eggs"] },
+    Witness { name: "Ben", wording: ["", "flavour", "yoghurt", "lemon", "2 eggs"] },
+    Witness { name: "Cal", wording: ["add salt", "flavor", "yogurt", "lemon", "3 eggs"] },
+  ]
+
+  options = Options { origin: :original("Gran"), weights: [10, 1, 1, 5, 5], threshold: 5 }
+  expect share_lost_source(reconstruct(copies, options), "Ann", "Ben")
+  expect reconstruct(copies, options).report() == """
+    7 changes costing 24, with the root at Gran.
+
+    Gran
+    ├─ [lost 1] (support 10): #0 "add salt" → ""
+    │  ├─ Ann (support 7): #1 "flavour" → "flavor", #2 "yoghurt" → "yogurt", #3 "lemon" → "orange"
+    │  └─ Ben (support 5): #4 "3 eggs" → "2 eggs"
+    └─ Cal (support 2, weak): #1 "flavour" → "flavor", #2 "yoghurt" → "yogurt"
+
+    Lost ancestors:
+      [lost 1]: "", "flavour", "yoghurt", "lemon", "3 eggs"
+
+    Places that contradict the tree:
+      Minor places: #1 #2
+
+    """
 }
