@@ -37,8 +37,10 @@ fn collapse_where(shape: Shape, places: [Place], may_go: fn(Size, Size) -> Bool)
   var parents: List<Size> = [0], new_numbers: List<Size> = [0], old_numbers: List<Size> = [0]
   var focus: Size = 0  // This is a new number.
   for node in 1..shape.parents.size {
-    // These keep the proof's search short, for importers, who don't get proofs/found.
+    // This keeps the proof's search short, for importers, who don't get proofs/found.
     invariant is_tree(parents) and focus < parents.size and parents[0] == 0
+
+    // So does this.
     invariant new_numbers.first() == 0 and every number in new_numbers { number < parents.size }
 
     while focus != new_numbers[shape.parents[node]] {

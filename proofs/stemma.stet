@@ -483,10 +483,6 @@ proof fn weights_are_as_given(
 
   claim branches.sum(branch => total_weight(branch.changes, weighting.weights))
     == branches.sum(branch => total_weight(branch.changes, options.weights))
-
-  prove every branch in branches {
-    total_weight(branch.changes, weighting.weights) == total_weight(branch.changes, options.weights)
-  }
 }
 
 proof fn cost_by_place(branches: [Branch], wordings: [List<Text?>], weights: [Int], places: Int) {
@@ -531,11 +527,6 @@ proof fn compare_costs(
 
   cost_by_place(branches, own, weights, places)
   cost_by_place(branches, other, weights, places)
-  sum_le(
-    range_list(0, places),
-    at => weight_at(weights, at) * changes_at(branches, own, at),
-    at => weight_at(weights, at) * changes_at(branches, other, at),
-  )
 }
 
 proof fn cost_is_least(
