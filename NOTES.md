@@ -1,7 +1,7 @@
 # Notes
 
 ## Open questions about the spec
-None.
+- May shortened wordings print alike if they're at different places? Rule 12 makes no such exception, so they're told apart across the whole report. Telling them apart only within a place would give shorter lines where many places open with the same words.
 
 ## Rules that must always hold
 1. The number of changes that I'm told is exactly the fewest that the returned tree needs.
@@ -15,9 +15,11 @@ None.
 9. Each of a source's places is reported once, as shared or as inferred, and as inferred only if it isn't shared.
 10. Where the outline shows a change leading to named copies, it's marked `(in a gap)` exactly when none of them has that wording in what I gave.
 11. The report gives the likely wording in every gap that an ancestor's copies leave, unless all my copies have that gap.
-12. No name or wording adds a line to the report, and two different wordings never print alike.
+12. No name or wording adds a line to the report, and two different wordings never print alike in it, with a length or without.
 13. The cost that I'm told is the total weight of the listed changes, and no wording of the ancestors and gaps makes the returned tree cost less.
 14. No wording at a minor place ever changes a mixture.
+15. What's printed of a shortened wording is its true beginning, ends just before a space, and has at least as many characters as I asked for.
+16. A length changes nothing in the report but the wordings.
 
 ## Other rules
 - A branch is supported, and kept, only if collapsing it would raise the number of changes. A change that could sit on another branch at the same cost isn't enough.
@@ -46,3 +48,5 @@ None.
 - If other copies would settle the same conflict as well, one is flagged and the others are named as its rivals. A rival saves at least as many changes as the flagged copy, so near rivals aren't named.
 - A blend of a copy and its own direct source looks like a step between them, and isn't flagged.
 - The report marks a loose copy with `(?)`, and a change that isn't certain with `(or elsewhere)`.
+- With a length, a wording is cut before the first space that has that many characters before it and keeps rule 12. So a space is passed over if another wording has the same text up to and including it, or if another is just what would be printed, `…` and all. With no space left, the wording is printed whole.
+- Only the wordings that a report prints can move a cut, and a wording is cut the same way all through that report.
