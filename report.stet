@@ -3,7 +3,10 @@ part of stemma
 // Describes the tree and all that was found, for a person to read. Each lost ancestor is numbered
 // by its position in `versions`. Quotes, backslashes, line breaks and control characters in names
 // and wordings are escaped.
-pub fn Stemma.report(self) -> Text {
+//
+// With a `length`, a long wording is cut before the first space that has at least that many
+// characters before it, or a later one if two different wordings would print alike.
+pub fn Stemma.report(self, length: Positive? = none) -> Text {
   var count = @change_count.with_noun("change", "changes")
   if @is_weighed { count.add(" costing {@cost}") }
   var out = match @root {
@@ -11,20 +14,25 @@ pub fn Stemma.report(self) -> Text {
     none => "{count}. There's no root, so any branch may run the other way.\n"
   }
 
-  @add_outline(edit out)
   positions = List<Size>.filled_by(@versions.size, i => i)
   lost = positions.filter(i => @versions[i].copies.is_empty())
+  ancestors = Set.of(@branches.map(branch => branch.from))
+  damaged = positions.filter(i => ancestors.has(i) and not @versions[i].supplied.is_empty())
+  short = match length {
+    some(least) => short_forms(@printed_wordings(lost, damaged), least)
+    none => ShortForms()
+  }
+
+  @add_outline(edit out, short)
   add_section(
     edit out,
     "Lost ancestors",
-    lost.map(i => "{@label(i)}: {@versions[i].likely_words().join(", ")}"),
+    lost.map(i => "{@label(i)}: {@versions[i].likely_words(short).join(", ")}"),
   )
-  ancestors = Set.of(@branches.map(branch => branch.from))
-  damaged = positions.filter(i => ancestors.has(i) and not @versions[i].supplied.is_empty())
   add_section(
     edit out,
     "Likely wording in ancestors' gaps",
-    damaged.map(i => "{@label(i)}: {@versions[i].supplied_text()}"),
+    damaged.map(i => "{@label(i)}: {@versions[i].supplied_text(short)}"),
   )
   add_section(edit out, "Places that contradict the tree", @conflict_lines())
   add_section(
@@ -39,6 +47,27 @@ pub fn Stemma.report(self) -> Text {
   out
 }
 
+// The wordings of the outline and of these ancestors' lines, which a reader has to tell apart.
+fn Stemma.printed_wordings(self, lost: [Size], damaged: [Size]) -> Set<Text> {
+  var printed = Set<Text>()
+  for branch in @branches {
+    for change in branch.changes { printed.extend([change.from, change.to]) }
+  }
+
+  for i in lost + damaged {
+    version = @versions[i]
+    supplied = Set.of(version.supplied)
+    for place, reading in version.wording {
+      is_printed = version.copies.is_empty() or supplied.has(place)
+      if is_printed and reading is some(text) { printed.add(text) }
+    }
+
+    for doubt in version.doubts { printed.extend(doubt.wordings) }
+  }
+
+  printed
+}
+
 fn Stemma.label(self, version: Size) -> Text {
   copies = @versions[version].copies
   if copies.is_empty() { return "[lost {version}]" }
@@ -50,7 +79,7 @@ fn Stemma.label(self, version: Size) -> Text {
 }
 
 // The branches are in depth-first order, so each is printed below the version that it comes from.
-fn Stemma.add_outline(self, edit out: Text) {
+fn Stemma.add_outline(self, edit out: Text, short: ShortForms) {
   out.add("\n{@label(0)}\n")
   var last_child = List<Size>.filled(@versions.size, 0)
   var margins = List<Text>.filled(@versions.size, "")
@@ -58,7 +87,7 @@ fn Stemma.add_outline(self, edit out: Text) {
   for branch in @branches {
     is_last = last_child[branch.from] == branch.to
     supplied = Set.of(@versions[branch.to].supplied)
-    changes = branch.changes.map(it => change_text(it, supplied.has(it.place))).join(", ")
+    changes = branch.changes.map(it => change_text(it, supplied.has(it.place), short)).join(", ")
     var label = @label(branch.to)
     if @is_weighed {
       label.add(" (support {branch.support}{if branch.is_weak { ", weak" } else { "" }})")
@@ -69,24 +98,24 @@ fn Stemma.add_outline(self, edit out: Text) {
   }
 }
 
-fn change_text(change: Change, is_in_gap: Bool) -> Text {
+fn change_text(change: Change, is_in_gap: Bool, short: ShortForms) -> Text {
   gap = if is_in_gap { " (in a gap)" } else { "" }
   doubt = if change.is_certain { "" } else { " (or elsewhere)" }
-  "#{change.place} {quoted(change.from)} → {quoted(change.to)}{gap}{doubt}"
+  "#{change.place} {quoted(change.from, short)} → {quoted(change.to, short)}{gap}{doubt}"
 }
 
 // What to print for each place, with all the choices where there's a tie.
-fn Version.likely_words(self) -> List<Text> {
-  var words = @wording.map(reading => if reading is some(text) { quoted(text) } else { "?" })
+fn Version.likely_words(self, short: ShortForms) -> List<Text> {
+  var words = @wording.map(reading => if reading is some(text) { quoted(text, short) } else { "?" })
   for doubt in @doubts {
-    words[doubt.place] = doubt.wordings.map(text => quoted(text)).join(" or ")
+    words[doubt.place] = doubt.wordings.map(text => quoted(text, short)).join(" or ")
   }
 
   words
 }
 
-fn Version.supplied_text(self) -> Text {
-  words = @likely_words()
+fn Version.supplied_text(self, short: ShortForms) -> Text {
+  words = @likely_words(short)
   @supplied.map(place => "#{place} {words[place]}").join(", ")
 }
 
@@ -135,7 +164,9 @@ fn add_section(edit out: Text, title: Str, lines: [Text]) {
   for line in lines { out.add("  {line}\n") }
 }
 
-fn quoted(wording: Str) -> Text { "\"{escaped(wording)}\"" }
+fn quoted(wording: Str, short: ShortForms) -> Text {
+  "\"{escaped(short.get(wording) else wording)}\""
+}
 
 // Every name and wording is printed through this, so that none can break a line or end its quotes.
 // `Char.is_unsafe_to_print` won't do, since it also takes in the marks of right-to-left text.

@@ -15,6 +15,7 @@ import ./core/mixing { find_mixtures, is_alike, is_fair }
 import ./core/packed { pack }
 import ./core/search { search }
 import ./core/shape { Shape }
+import ./core/shorten { ShortForms, short_forms }
 import ./core/ties { Ties, find_ties }
 import ./core/weighting { Weighting, can_weigh, weigh, weight_at }
 

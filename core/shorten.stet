@@ -1,9 +1,11 @@
 // Shortens wordings to their opening words, and keeps enough of each to tell it from the others.
 
-// Returns what to print for each wording that can be shortened, and leaves the others out.
-pub fn short_forms(wordings: Set<Text>, length: Int) -> Map<Text, Text> {
+// What to print in place of each wording. One that isn't here is printed whole.
+pub type ShortForms = Map<Text, Text>
+
+pub fn short_forms(wordings: Set<Text>, length: Int) -> ShortForms {
   sorted = wordings.keys().sorted()
-  var forms = Map<Text, Text>()
+  var forms = ShortForms()
   for i, wording in sorted {
     from = max(wording.first_chars(length).size, shared_size(sorted, i))
     if cut_from(wording, from, wordings) is some(form) { forms[wording] = form }
