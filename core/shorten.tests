@@ -34,7 +34,7 @@ test "a short form is never another wording that ends in … itself" {
 }
 
 // A slow model. Each wording starts at its usual cut, and moves on while it prints like another.
-fn shown_slowly(wordings: [Text], length: Int) -> List<Text> {
+pub fn shown_slowly(wordings: [Text], length: Int) -> List<Text> {
   var choices = wordings.map(wording => all_forms(wording, length))
   loop {
     forms = choices.map(left => copy left[0])

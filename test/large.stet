@@ -74,4 +74,9 @@ fn check(witnesses: [Witness], options: Options) {
   if flagged.size != mixed_copies or not flagged.all(name => name.starts_with("mixed")) {
     fail Wrong { what: "the wrong copies were flagged" }
   }
+
+  // Each wording has two words and shares the first, so no cut would tell it from the others.
+  if tree.report(length: 1) != tree.report() {
+    fail Wrong { what: "different wordings were shortened alike" }
+  }
 }

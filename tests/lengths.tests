@@ -1,5 +1,8 @@
 // Tries the report with a length, which shortens long wordings.
+import random
 import stemma { Options, Stemma, Witness, reconstruct }
+import ../core/shorten { shown_slowly }
+import ./drawn { damaged_family, sample, solve, solve_weighed }
 
 const from_o = Options { origin: :original("O") }
 
@@ -108,4 +111,62 @@ test "a wording that's repeated, or isn't printed, moves no cut" {
 
 test "a wording that's only printed in an ancestor's gap is told apart too" {
   expect changes_shown(["add one egg", none], ["", "add some salt"], 1) == `#0 "add one…" → ""`
+}
+
+const words: List<Text> = ["add", "a", "crème", "add…", "…", ""]
+
+// Puts a few words in place of each wording, so that many open alike, and lengthens each name.
+fn wordy(seed: Int, witnesses: [Witness]) -> List<Witness> {
+  var rng = random.stream(seed, 5), phrases = Map<(Int, Text), Text>(), copies = copy witnesses
+  for edit witness in copies {
+    witness.name.add(" of the farm")
+    for place in 0..witness.wording.size {
+      text = witness.wording[place] else continue
+      phrase = rng.sample(words, rng.between(1, words.size)).join(" ")
+      witness.wording[place] = phrases.get_or_insert((place, text), phrase)
+    }
+  }
+
+  copies
+}
+
+// No name or wording here has a quote, so every second part of a report is a wording.
+fn check_shortened(report: Str, shortened: Str, length: Int) {
+  (before, after) = (report.split('"').list(), shortened.split('"').list())
+  expect before.size == after.size
+  var shown = Map<Text, Text>()
+  for i, part in before {
+    if i % 2 == 0 {
+      expect after[i] == part
+    } else {
+      expect after[i] == shown.get_or_insert(part, after[i])
+    }
+  }
+
+  expect Set.of(shown.values()).size == shown.size
+  expect shown.values() == shown_slowly(shown.keys(), length)
+  for wording, form in shown {
+    if form == wording { continue }
+    expect form.strip_suffix("…") is some(kept)
+      and wording.starts_with("{kept} ")
+      and kept.char_count() >= length
+  }
+}
+
+test "a length changes only the wordings, cuts each as the model does, and keeps them apart" {
+  set_time_limit(120s)
+  var unseen: List<Text> = [
+    "no root", "(support", "(in a gap)", "\" or \"", "Lost ancestors", "ancestors' gaps",
+    "on the way to", "mix two sources", "fit elsewhere",
+  ]
+
+  for seed in 0..400 {
+    copies = wordy(seed, if seed < 20 { damaged_family(seed, 12, 100) } else { sample(seed) })
+    run = if seed % 2 == 0 { solve(seed, copies, 1) } else { solve_weighed(seed, copies, 1) }
+    report = run.found.report()
+    for length in [1, 6] { check_shortened(report, run.found.report(length), length) }
+    unseen.retain(part => not report.contains(part))
+  }
+
+  expect unseen == []
 }
