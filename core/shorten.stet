@@ -11,6 +11,8 @@ spec fn is_cut_of(form: [u8], wording: [u8]) -> Bool {
   0 <= at < wording.size and wording[at] == ' ' and form == wording[..at] + "…".bytes
 }
 
+// Cuts each wording before the first space that has `length` characters before it, and at which no
+// other wording could print the same.
 pub fn short_forms(wordings: Set<Text>, length: Int) -> ShortForms {
   claim every wording, form in result {
     is_cut_of(form, wording) and wording.bytes[..form.size - 3].char_count() >= length
@@ -24,15 +26,13 @@ pub fn short_forms(wordings: Set<Text>, length: Int) -> ShortForms {
   sorted = wordings.keys().sorted()
   var forms = ShortForms()
   for i, wording in sorted {
+    // Each form so far can stand for its own wording alone, however the rest are cut.
     invariant every done, form in forms { is_short_form(form, done, wordings, length) }
 
     from = max(wording.first_chars(length).size, shared_size(sorted, i))
     form = cut_from(wording, from, wordings) else continue
     proof keeps_enough(wording, wording.first_chars(length), form.size - 3, length)
-    prove every other in sorted { other == wording or not is_cut_of(form, other) } by {
-      cut_alike(form, wording, other, shared_size(sorted, i))
-    }
-
+    prove every other in sorted { other == wording or not is_cut_of(form, other) }
     prove is_short_form(form, wording, wordings, length)
     forms[wording] = form
   }

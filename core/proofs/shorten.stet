@@ -8,12 +8,6 @@ spec fn is_short_form(form: Text, wording: Text, wordings: Set<Text>, length: In
     and every other in wordings { other == wording or not is_cut_of(form, other) }
 }
 
-// Two wordings that can be cut to one form are alike as far as the space.
-proof fn cut_alike(form: [u8], a: [u8], b: [u8], shared: Int) {
-  require 0 <= shared <= form.size - 3
-  claim if is_cut_of(form, a) and is_cut_of(form, b) { open_alike(a, b, shared + 1) }
-}
-
 proof fn count_grows(text: [u8], from: Int, to: Int) {
   require 0 <= from <= to <= text.size
   claim text[..from].char_count() <= text[..to].char_count()
@@ -26,6 +20,4 @@ proof fn keeps_enough(wording: [u8], opening: [u8], at: Int, length: Int) {
   claim wording[..at].char_count() >= length
 
   count_grows(wording, opening.size, at)
-  count_grows(wording, at + 1, wording.size)
-  prove wording[..at + 1].char_count() == wording[..at].char_count() + 1
 }
