@@ -93,6 +93,29 @@ Mixtures are judged on the significant places alone, each counting once. They're
 - **Choosing weights.** Ask how unlikely two scribes are to make the same change apart, or to undo it. A few grades will do, such as 1 for a spelling, 5 for a changed word and 10 for a dropped line. Only the ratios choose the tree, and equal weights give the same one as none. Try other ratios too, and trust the groups that stay.
 - **Choosing the threshold.** Take the weight of the lightest change that you'd cite by itself as a sign of kinship. A weak branch then has no certain change of that kind. But enough minor changes add up to a branch that isn't weak, and can outweigh a significant one, so widen the gap if you have many spellings. A high threshold leaves fewer places to show a mixture.
 
+## Shortening long wordings
+Give `report` a `length`, a whole number from 1, and it cites each long wording by its opening words. The result keeps every wording in full, so you can print it both ways.
+
+```stet
+copies = [
+  Witness { name: "O", wording: ["add a pinch of salt", "3 eggs"] },
+  Witness { name: "A", wording: ["", "3 eggs"] },
+  Witness { name: "B", wording: ["add a pinch of salt", "2 large brown eggs"] },
+]
+
+tree = reconstruct(copies, Options { origin: :original("O") })
+Console.print(tree.report(length: 8))
+```
+```text
+2 changes, with the root at O.
+
+O
+├─ A: #0 "add a pinch…" → ""
+└─ B: #1 "3 eggs" → "2 large brown…"
+```
+- As a rule, a wording is cut just before the first space (U+0020) that has at least `length` characters before it. Those are code points, counted before any escaping. A wording with no such space is printed whole, and so is every name.
+- Two different wordings never print alike in one report, even at different places. Where they would, the cut moves to the first space that tells them apart, or the wording is printed whole. So with length 6, you get `"bake for one…" → "bake for two…"`, and not `"bake for…"` twice.
+
 ## Wording in gaps
 A place is **supplied** at a version if copies stand there, all of them have a gap at that place, and the version has wording for it. That wording was worked out from the tree, and can't be read in those copies. A version's `supplied` lists these places in rising order, and a lost ancestor lists none. Here P has a gap at place 1:
 
@@ -141,6 +164,7 @@ The proofs go from the text that you give `reconstruct` to the result that you g
 - The tree has a root exactly when you name an original or an outsider, and the branches lead away from it. An original stands at the root. An outsider that's alone at a tip is one branch from the root, and any other stands at it.
 - Of a source's `places`, those that aren't `inferred` are just the shared ones. The original and the outsider are never flagged, no minor place is cited, and `changes_saved` is at least your minimum. None of that says that a mixture is found, or that its nearest copies, places, saving and rivals are the right ones.
 - The step that names a mixture's rivals takes only suspects that save at least as many changes as the flagged copy. Counting those savings, and passing the list on to the result, are only tested.
+- The step that shortens wordings keeps a true beginning that ends just before a space and has at least `length` characters, and never makes two of the wordings that it's given alike. That it cuts wherever it can, and as early, is only tested. So is the report's use of it.
 - `reconstruct` fails just for the reasons given above. Which `Problem` it gives is only tested.
 
 **Checked on every call.** Collapsing branches isn't proved. It's proved that a slip there can't give you a result that breaks these two rules, since the call would panic instead:
@@ -160,6 +184,7 @@ The proofs go from the text that you give `reconstruct` to the result that you g
 - The true history is found, and so are the mixed copies, with their sources, places and rivals. Each place is listed once, in rising order, and there a flagged copy shares its wording with some copy outside its group.
 - A change is marked `(in a gap)` just if it leads to copies that don't have its wording, and the report words every gap that an ancestor's copies leave, unless every copy has it.
 - Names and wordings are escaped in every part of the report, so none adds a line, and different wordings never print alike. Every Unicode character is tried.
+- A length changes nothing in the report but the wordings. Each is cut where a slow model cuts it, and different ones still never print alike.
 - The report and `version_of` say what the result holds.
 
 After you change a proof, run slow/import.sh, which proves the package again in a program that imports it.
