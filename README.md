@@ -152,28 +152,30 @@ X: like A at #0 #2 #3 (and a relative of A at #1), but like B at #7 #8 #9
 - A place that differs in every copy, such as a form's date, takes memory by the square of the number of copies. With 1,000 copies, 50 such places take 800 MB. They say nothing about the tree, so leave them out.
 
 ## What's proved, and what's only tested
-The proofs go from the text that you give `reconstruct` to the result that you get, at any size. promises.stet defines their terms. They cover the calls that return: that no call panics or runs forever is only tested.
+The proofs hold at any size. Unless a rule names one step, they go from the text that you give `reconstruct` to the result that you get. promises.stet defines their terms.
+
+They don't show that the tree is a good one, that the printed report matches the result, or that no call panics or runs forever. Those are only tested.
 
 **Proved:**
 - `change_count` is exactly the fewest for the returned tree. The returned wordings need that many changes, and no way of wording the lost ancestors and filling the gaps needs fewer. So a gap costs no change.
 - `cost` is the total weight of the listed changes, and no way of wording the lost ancestors and filling the gaps makes the returned tree cost less.
 - A branch's `support` is the total weight of its changes that are marked certain, and it's weak just if that's below the threshold. Which changes are marked is only tested.
 - The branches form one tree. Each copy is on it once, and no other name is. A version has a gap just where every copy has one.
-- Each version's `supplied` has just its supplied places, once each and in rising order. What the report makes of them is only tested.
+- Each version's `supplied` has just its supplied places, once each and in rising order.
 - Each branch lists just the places at which its two ends have different wordings, once each, and `change_count` is the total of those lists.
-- The tree has a root exactly when you name an original or an outsider, and the branches lead away from it. An original stands at the root. An outsider that's alone at a tip is one branch from the root, and any other stands at it.
-- Of a source's `places`, those that aren't `inferred` are just the shared ones. The original and the outsider are never flagged, no minor place is cited, and `changes_saved` is at least your minimum. None of that says that a mixture is found, or that its nearest copies, places, saving and rivals are the right ones.
-- The step that names a mixture's rivals takes only suspects that save at least as many changes as the flagged copy. Counting those savings, and passing the list on to the result, are only tested.
-- The step that shortens wordings keeps a true beginning that ends just before a space and has at least `length` characters, and never makes two of the wordings that it's given alike. That it cuts wherever it can, and as early, is only tested. So is the report's use of it.
-- `reconstruct` fails just for the reasons given above. Which `Problem` it gives is only tested.
+- The tree has a root exactly when you name an original or an outsider, and the branches lead away from it. An original stands at the root. An outsider is one branch from the root if it's alone at a tip. Otherwise it stands at the root, where it looks like the others' ancestor.
+- In a mixture, a source's place is `inferred` just if it isn't shared. No minor place is cited, `changes_saved` is at least your minimum, and the flagged copies never include the original or the outsider. It isn't proved that a mixture is found, that a flagged copy is really mixed, or that its nearest copies, places, saving and rivals are the right ones.
+- The step that names a mixture's rivals takes only copies or groups that save at least as many changes as the flagged copy. Counting those savings, and passing the list on to the result, are only tested.
+- The step that shortens wordings keeps a true beginning, which ends just before a space and has at least `length` characters. It never makes two of the wordings that it's given alike. That it makes the earliest cut it can, or any cut at all, is only tested.
+- `reconstruct` fails just for the reasons given above. Which `Problem` it gives is only tested. An `attempts`, `min_mixture_saving` or `threshold` below 1 isn't a `Problem`: it panics as you build the `Options`, so check any number that a user gives you.
 
-**Checked on every call.** Collapsing branches isn't proved. It's proved that a slip there can't give you a result that breaks these two rules, since the call would panic instead:
-- Every branch has a change, and any wordings that make its two ends alike need more changes.
+**Checked on every call.** Collapsing branches isn't proved. Instead, each call tests these two rules, by checks that are proved, and panics rather than return a result that breaks one:
+- Every branch has a change, and the tree would need more changes if that branch were collapsed.
 - Copies that stand together agree, so that each copy's version has that copy's own wording.
 
 **Tested against a slow model** that shares no code with the package. It's tried on thousands of small sets of copies, and on some dozens of larger ones, with up to 30 copies, 800 places or 15 wordings, with each kind of root, and with and without weights:
 - Moving one branch never lowers the cost.
-- The conflicts, doubts, certain changes and loose copies are exactly as the model has them.
+- The conflicts, doubts, certain changes and loose copies are exactly as the model has them. But both miss some copies that would fit elsewhere just as well (REVIEWS.md, bug 3).
 - Ties are settled as NOTES.md says: an ancestor's wording, which branch is collapsed first, and where a tree with no root is listed from.
 
 **Only tested, on examples and made-up families,** and not on real manuscripts:
