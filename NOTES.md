@@ -1,7 +1,7 @@
 # Notes
 
 ## Open questions about the spec
-- May shortened wordings print alike if they're at different places? Rule 12 makes no such exception, so they're told apart across the whole report. Telling them apart only within a place would give shorter lines where many places open with the same words.
+None.
 
 ## Rules that must always hold
 1. The number of changes that I'm told is exactly the fewest that the returned tree needs.
@@ -15,7 +15,7 @@
 9. Each of a source's places is reported once, as shared or as inferred, and as inferred only if it isn't shared.
 10. Where the outline shows a change leading to named copies, it's marked `(in a gap)` exactly when none of them has that wording in what I gave.
 11. The report gives the likely wording in every gap that an ancestor's copies leave, unless all my copies have that gap.
-12. No name or wording adds a line to the report, and two different wordings never print alike in it, with a length or without.
+12. No name or wording adds a line to the report, and two different wordings never print alike in it, even at different places, with a length or without.
 13. The cost that I'm told is the total weight of the listed changes, and no wording of the ancestors and gaps makes the returned tree cost less.
 14. No wording at a minor place ever changes a mixture.
 15. What's printed of a shortened wording is its true beginning, ends just before a space, and has at least as many characters as I asked for.
