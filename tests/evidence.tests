@@ -4,6 +4,7 @@ import stemma { Mixture, Options, Origin, Source, Stemma, Witness, reconstruct }
 import ../core/families { Scribes, blend, grow_family }
 import ../core/samples { witnesses }
 import ./drawn { Solved, solve }
+import ./lines { mixture_lines }
 
 // X mixes the lines of A and B. Each row replaces the copy that has its name, or adds a new one.
 fn solved_with(rows: [Str]) -> Stemma {
@@ -19,11 +20,6 @@ fn solved_with(rows: [Str]) -> Stemma {
   given = witnesses(rows)
   kept = usual.filter(witness => not given.any(it => it.name == witness.name))
   reconstruct(kept + given, Options { origin: :original("O") })
-}
-
-fn mixture_lines(found: Stemma) -> List<Text> {
-  report = found.report()
-  report.lines().filter(line => line.contains(": like ")).map(line => copy line.trim())
 }
 
 const rivals = ". Or else the mixture is A + A2, or B + B2"
