@@ -20,6 +20,7 @@ None.
 14. No wording at a minor place ever changes a mixture.
 15. What's printed of a shortened wording is its true beginning, ends just before a space, and has at least as many characters as I asked for.
 16. A length changes nothing in the report but the wordings.
+17. The mixtures are those that I'd get if the outsider had a gap wherever no other copy has its wording.
 
 ## Other rules
 - A branch is supported, and kept, only if collapsing it would raise the number of changes. A change that could sit on another branch at the same cost isn't enough.
@@ -32,6 +33,7 @@ None.
 - If all weights are equal, the result is the one without them, but for the cost, the supports and how the report is written. Weights that are all 1 still give the weighed report.
 - Problems with the copies and the origin come first. Then come the number of weights, the first weight out of range, and a threshold above 1 that no place reaches.
 - In every rule for mixtures, each significant place counts once, and every copy is taken to have a gap at each minor place. So an original or an outsider whose only wording is at minor places roots the tree, but mixtures are sought as if there were no root.
+- If rule 17 leaves the outsider no wording, or none where the others differ, mixtures are sought as if there were no root. The tree and its changes still use all its wording.
 - A tree with no root is listed from its middle.
 - In a tie, an ancestor keeps the wording of the version listed above it if it can, and otherwise takes the commonest, and then the first in text order.
 - A copy that has only gaps is accepted, and fits every version.

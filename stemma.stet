@@ -67,8 +67,9 @@ pub data Stemma {
   // Whether weights were given. The report only shows the cost and the supports if they were.
   is_weighed: Bool,
   conflicts: List<Conflict>,
-  // These are judged on the significant places alone, each counting once. The clearest comes first.
-  // The copies are still on the tree, and may bend it.
+  // These are judged on the significant places alone, each counting once, and a wording that only
+  // the outsider has is taken as a gap. The clearest comes first. The copies are still on the tree,
+  // and may bend it.
   mixtures: List<Mixture>,
   loose: List<Loose>,
 }
@@ -253,19 +254,19 @@ fn find_shape(
 
   if collation.names.size == 1 { return (Shape { parents: [0], homes: [0] }, []) }
   Options { origin, attempts, seed, min_mixture_saving, .. } = options
-  if weighting.is_even() {
-    draft = search(pack(collation), attempts, seed)
-    shape = finish_shape(draft, collation, guide, origin)
-    return (shape, find_mixtures(draft, collation, guide, min_mixture_saving))
-  }
+  weights: [Int] = if weighting.is_even() { [] } else { weighting.weights }
+  draft = search(pack(collation, weights), attempts, seed)
+  shape = finish_shape(draft, collation, guide, origin)
 
-  weighed = search(pack(collation, weighting.weights), attempts, seed)
-  shape = finish_shape(weighed, collation, guide, origin)
+  // Mixtures are judged with no weights and no minor places. Nor do an outsider's own wordings
+  // count, since they never coincide, and so would make the family's coincidences look rare.
+  var evidence = weighting.significant_part(collation)
+  if origin is :outsider(_) and guide is some(outsider) { evidence.blank_own_wordings(outsider) }
 
-  // Mixtures get a tree of their own, which neither the weights nor the minor places can sway.
-  significant = weighting.significant_part(collation)
-  counted = search(pack(significant), attempts, seed)
-  (shape, find_mixtures(counted, significant, guide, min_mixture_saving))
+  // That takes a second search, unless it would only repeat the first.
+  packing = pack(evidence)
+  counted = draft.repacked(packing) else search(packing, attempts, seed)
+  (shape, find_mixtures(counted, evidence, guide, min_mixture_saving))
 }
 
 // Returns the collapsed tree, with its root on top. One that has no root hangs from its middle.

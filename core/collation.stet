@@ -163,6 +163,17 @@ pub fn Collation.silent_copies(self) -> Set<Size> {
   if silent.size == @names.size { Set() } else { silent }
 }
 
+// Gives a copy a gap wherever no other copy has its wording.
+pub fn Collation.blank_own_wordings(edit self, witness: Size) {
+  for edit place in @places {
+    own = place.readings[witness] else continue
+    if place.readings.count(reading => reading == own) > 1 { continue }
+    var column = place.readings.map(reading => reading.map(number => copy place.wordings[number]))
+    column[witness] = none
+    place = number_wordings(column)
+  }
+}
+
 fn number_wordings(column: [Text?]) -> Place {
   claim result.is_numbered(column.size)
   claim every number in 0..column.size { result.reads(number, column[number]) }

@@ -57,6 +57,14 @@ pub fn Draft.with_silent_copies(self) -> Draft {
   whole
 }
 
+// Returns this tree with another packing, if the two differ only in what the search doesn't read.
+pub fn Draft.repacked(self, packing: Packing) -> Draft? {
+  claim if result is some(draft) { identical(draft.packing, packing) }
+
+  if Packing { ..packing, own_wordings: @packing.own_wordings } != @packing { return none }
+  Draft { ..self, packing }
+}
+
 // Makes one round of moves, and says whether any of them lowered the cost.
 pub fn Draft.rearrange(edit self) -> Bool {
   var has_improved = false
