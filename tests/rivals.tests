@@ -67,3 +67,66 @@ test "fragments of those copies hide none of the kindreds" {
 
   expect_each_kindred_named(seed, whole, scraps)
 }
+
+// Adds a set of scraps of one kindred's ancestor. They keep only A's places or only B's, so they
+// fit two kindreds, and none of them belongs in either's group.
+fn add_scraps(edit copies: List<Witness>, whole: [Witness], edit rng: random.Rng) {
+  changed = whole[whole.size - 1].wording.count(text => text == "a")
+  (kept, lost) = if rng.chance(0.5) { (0, changed) } else { (changed, 0) }
+  source = whole[rng.below(whole.size)]
+  first = copies.size
+  for _ in 0..rng.between(2, 4) {
+    var wording = List<Text?>.filled_by(copies[0].wording.size, at => {
+      if at < places and rng.chance(0.3) { some("-") } else { none }
+    })
+
+    for at in 0..changed {
+      (wording[kept + at], wording[lost + at]) = (source.wording[kept + at], none)
+    }
+
+    copies.push(Witness { name: "scrap {copies.size}", wording })
+  }
+
+  // Some of them share each slip. The whole copies may have gaps there, or wordings of their own.
+  // Or else one of another kindred may happen to have the first slip too.
+  for number in 0..rng.between(1, 3) {
+    (sharers, damage) = (rng.between(2, copies.size - first), [0.0, 0.5][rng.below(2)])
+    var column = List<Text?>.filled_by(whole.size, i => {
+      if not rng.chance(damage) { "-" } else if rng.chance(0.3) { "own {i}" } else { none }
+    })
+
+    if number == 0 and damage == 0.0 and rng.chance(0.5) {
+      stranger = whole.find_where(it => it.wording[kept] != source.wording[kept])
+      column[stranger else panic("two kindreds differ there")] = "slip"
+    }
+
+    column.grow_to(first, none)
+    column.grow_by(sharers, "slip")
+    column.grow_to(copies.size, none)
+    for i, text in column { copies[i].wording.push(text) }
+  }
+}
+
+test "no scraps that fit two kindreds are named in either, whatever slips they share" {
+  set_time_limit(120s)
+  var with_mixtures = 0
+  for seed in 0..600 {
+    whole = four_kindreds(seed)
+    var copies = copy whole, rng = random.stream(seed, 1)
+    for _ in 0..1 + seed % 2 { add_scraps(edit copies, whole, edit rng) }
+    origin = [Origin.unknown, Origin.original("O0"), Origin.outsider("O0")][seed % 3]
+    mixtures = reconstruct(copies, Options { origin, seed, attempts: 2 }).mixtures
+
+    // If a slip that coincides is cited as evidence, the scraps have wording from both sources.
+    cited = mixtures.flat_map(it => it.sources[0].places + it.sources[1].places)
+    if cited.any(at => at >= places and copies[..whole.size].any(it => it.wording[at] == "slip")) {
+      continue
+    }
+
+    named = mixtures.flat_map(it => it.copies + it.rivals.flat_map(group => copy group))
+    expect named.filter(name => name.starts_with("scrap")) == []
+    with_mixtures += Int(mixtures != [])
+  }
+
+  expect with_mixtures >= 500
+}
