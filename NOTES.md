@@ -43,7 +43,7 @@ None.
 - Copies that descend from one mixed ancestor are flagged together. Without a root, such a group is at most half of the copies, counting the fragments that are named in it.
 - In the search for mixtures, a fragment goes with the fullest copy that it agrees with and can join at no cost, wherever the returned tree shows it.
 - Where no two copies agree at a place, each is taken to have a change of its own there, but for the first in text order. Those changes count against its being flagged as mixed.
-- A fragment isn't named in a mixed group, or in a rival one, if it has gaps wherever the group departs from one of its sources and fits that source just as well. Nor is its wording counted as the group's evidence.
+- A fragment isn't named in a mixed group, or in a rival one, if it has gaps wherever the group departs from one of its sources and fits that source just as well. Nor are fragments that share slips, or one that's given twice, if they all have those gaps and together fit it just as well. A slip of theirs isn't the group's departure, and their wording isn't counted as its evidence.
 - Among copies with equally much of a source's evidence, the nearest has the most else in common with the flagged copy. That's counted at the places where two or more wordings are each in several copies, since a copy's own slips say nothing of kinship. In a tie, it has the fewest variations of its own, and then the first name in text order.
 - A source's nearest copy is never one that was suspected earlier in the search, whether or not that one was flagged.
 - The original and the outsider are never flagged as mixed.

@@ -148,6 +148,7 @@ X: like A at #0 #2 #3 (and a relative of A at #1), but like B at #7 #8 #9
 - A mixture is a hint. In made-up families of 10 to 100 copies, with a few hundred places and five or more slips in each copy, nine in ten lone mixtures of two clearly different copies were found. With few places, or with several mixtures among few copies, most are missed. In the families tried that had no mixture, at most 6 in 100 had a copy flagged.
 - An outsider may be distant, since in the search for mixtures, a wording that only the outsider has is taken as a gap. If that leaves it no wording, mixtures are sought as if there were no root. The tree and its changes still use all its wording. Any other distant copy can still bring false flags.
 - A mixed copy makes its sources look mixed too, so read its `rivals`: any of them may be the true one. Where slips coincide, the true one may not be named at all. That was so for about one flag in 100 in made-up families, and for up to one in ten where the mixed line was nearly half of the family. It can depend on the `seed`, so try a few before you rely on a mixture.
+- Fragments that share a slip, or one that's given twice, can hide a mixture by standing between its sources. Give each fragment once.
 - A mixed copy stays on the tree and may bend it, so try again without it, as the demo does.
 - On one core, 200 copies of 1,000 places take about 0.3 s, 1,000 copies of 2,000 places 20 s and 250 MB, and 2,000 of those 2 minutes. With unequal weights there's a second search, for the mixtures, and a call takes up to about two and a half times as long, in the same memory. Large inputs are quicker with fewer `attempts`.
 - A place that differs in every copy, such as a form's date, takes memory by the square of the number of copies. With 1,000 copies, 50 such places take 800 MB. They say nothing about the tree, so leave them out.
@@ -186,6 +187,7 @@ They don't show that the tree is a good one, that the printed report matches the
 - The mixtures are those that you'd get if the outsider had a gap wherever no other copy has its wording.
 - Equal weights change only the cost, the supports and how the report is written.
 - The true history is found, and so are the mixed copies, with their sources, places and rivals. Each place is listed once, in rising order, and there a flagged copy shares its wording with some copy outside its group.
+- Fragments aren't named in a mixed or a rival group for their gaps alone, whether they stand alone, share slips or are given twice.
 - A change is marked `(in a gap)` just if it leads to copies that don't have its wording, and the report words every gap that an ancestor's copies leave, unless every copy has it.
 - Names and wordings are escaped in every part of the report, so none adds a line, and different wordings never print alike. Every Unicode character is tried.
 - A length changes nothing in the report but the wordings. Each is cut where a slow model cuts it, and different ones still never print alike.

@@ -98,9 +98,9 @@ pub fn Draft.remove(edit self, piece: End) {
   @refresh()
 }
 
-// Moves a copy beside the first of some others that it agrees with, and can join at no cost. Says
-// whether there was one.
-pub fn Draft.move_beside_any(edit self, witness: Size, others: [Size]) -> Bool {
+// Moves a copy beside the first of some others that it agrees with, and can join at no cost, if
+// there is one.
+pub fn Draft.move_beside_any(edit self, witness: Size, others: [Size]) {
   cost = @present_cost(witness)
   (left, right) = @present_site(witness)
   var free = Set.of([left, right])
@@ -110,10 +110,9 @@ pub fn Draft.move_beside_any(edit self, witness: Size, others: [Size]) -> Bool {
 
   host = others.first_where(other => {
     free.has(other) and @packing.count_clashes(@sides[witness], @sides[other]) == 0
-  }) else return false
+  }) else return
 
   if host != left and host != right { @move(witness, host) }
-  true
 }
 
 // Returns a tree that needs no more changes, in which each of these offshoots is joined to the next
@@ -160,21 +159,59 @@ pub fn Draft.side(self, piece: End) -> read Row { @sides[piece] }
 
 // The cheapest wordings that a side would have without some of its copies, or none without all.
 pub fn Draft.side_without(self, piece: End, left_out: Set<Size>) -> Row? {
-  var sides = Map<End, Row>()
+  (side, _) = try @thinned(piece, witness => not left_out.has(witness))
+  side
+}
+
+// Says whether some of a piece's copies could leave it together, and join a version that has these
+// wordings, at no more cost.
+pub fn Draft.can_leave_for(self, wordings: Row, piece: End, leaving: Set<Size>) -> Bool {
+  beyond = @sides[@across[piece]]
+  @cost_beside(wordings, piece, witness => leaving.has(witness))
+      + @cost_beside(beyond, piece, witness => not leaving.has(witness))
+    <= @cost_beside(beyond, piece, _ => true)
+}
+
+// What some of a piece's copies would cost, if they hung from a version that has these wordings.
+fn Draft.cost_beside(self, wordings: Row, piece: End, is_kept: fn(Size) -> Bool) -> Int {
+  (side, cost) = @thinned(piece, is_kept) else return 0
+  cost + @packing.cost_of_clashes(side, wordings)
+}
+
+// The cheapest wordings that a side would have with only some of its copies, and what the changes
+// among those would cost. It's none if no copy is kept.
+fn Draft.thinned(self, piece: End, is_kept: fn(Size) -> Bool) -> (Row, Int)? {
+  var sides = Map<End, Row>(), cost = 0
   for end in reverse @spread([piece]) {
     if @is_tip(end) {
-      if not left_out.has(end) { sides[end] = @sides[end] }
+      if is_kept(end) { sides[end] = @sides[end] }
       continue
     }
 
     (left, right) = @children(end)
     kept = [left, right].filter_map(child => sides.swap_remove(child))
     var side = copy kept.first() else continue
-    if kept is [a, b] { @packing.join(a, b, edit side) }
+    if kept is [a, b] {
+      @packing.join(a, b, edit side)
+      cost += @packing.cost_of_clashes(a, b)
+    }
+
     sides[end] = side
   }
 
-  sides.swap_remove(piece)
+  (try sides.swap_remove(piece), cost)
+}
+
+// The pieces within this one that have none but these copies.
+pub fn Draft.pieces_among(self, piece: End, copies: Set<Size>) -> Set<End> {
+  var pieces = copy copies
+  for end in reverse @spread([piece]) {
+    if @is_tip(end) { continue }
+    (left, right) = @children(end)
+    if pieces.has(left) and pieces.has(right) { pieces.add(end) }
+  }
+
+  pieces
 }
 
 // The changes on an end's branch that weren't packed.
@@ -245,15 +282,21 @@ fn Draft.move_if_cheaper(edit self, piece: End) -> Bool {
 
 // What it would cost to have a piece at one of its sites.
 fn Draft.cost_at(edit self, piece: End, site: End) -> Int {
-  wordings = copy @sides[piece]
-  var cost: Int? = none
+  wordings = @wordings_at(piece, site)
+  @packing.cost_of_clashes(@sides[piece], wordings)
+}
+
+// The cheapest wordings for the middle of one of a piece's sites, with the piece taken out.
+pub fn Draft.wordings_at(edit self, piece: End, site: End) -> Row {
+  var wordings: Row? = none
   @each_site(piece, (packing, end, near, far) => {
-    if end == site {
-      cost = packing.cost_to_attach(wordings, near, far, Int.max_value())
-    }
+    if end != site { return }
+    var middle = copy near
+    packing.join(near, far, edit middle)
+    wordings = middle
   })
 
-  cost else panic("it's one of the piece's sites")
+  wordings else panic("it's one of the piece's sites")
 }
 
 fn Draft.move(edit self, piece: End, site: End) {

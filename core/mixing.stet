@@ -6,7 +6,7 @@
 // flagged, and the search goes on without it.
 import ./collation { Collation, Place }
 import ./draft { Draft, End }
-import ./packed { Mask, Row, count_common }
+import ./packed { Mask, Packing, Row, count_common }
 
 pub data Source {
   // The surviving copy that's most like this source, leaving out the suspects that came before.
@@ -89,7 +89,7 @@ type Suspect {
   trial: Trial,
   copies: List<Size>,
   // The piece's other copies, which are only there because of their gaps.
-  strays: List<Size>,
+  strays: Set<Size>,
   // The changes that it would still need with both sources.
   unexplained: Size,
 }
@@ -97,7 +97,7 @@ type Suspect {
 type Rank = (Bool, Int, Size, Size, Size)
 
 // What stays the same while suspects are taken off the tree.
-type Inquiry { guide: Size?, min_saving: Int, family_size: Size, fragments: Set<Size> }
+type Inquiry { guide: Size?, min_saving: Int, family_size: Size }
 
 spec fn Inquiry.allows(self, suspect: Suspect) -> Bool {
   suspect.trial.saved >= @min_saving and every witness in suspect.copies { @guide != witness }
@@ -126,8 +126,8 @@ pub fn find_mixtures(
   claim every mixture in result { is_fair(mixture, collation, guide, min_saving) }
 
   var draft = tree, mixtures = List<Mixture>(), set_aside = List<(Suspect, Mixture)>()
-  fragments = settle_fragments(edit draft, collation)
-  inquiry = Inquiry { guide, min_saving, family_size: draft.copies().size, fragments }
+  settle_fragments(edit draft, collation)
+  inquiry = Inquiry { guide, min_saving, family_size: draft.copies().size }
   loop {
     invariant draft.packing.is_from(collation)
     invariant every mixture in mixtures { is_fair(mixture, collation, guide, min_saving) }
@@ -157,20 +157,17 @@ pub fn find_mixtures(
 
 // A fragment may fit partway along a branch, only because of its gaps. There it would pass for a
 // version between two lines, which a mixed copy could come from. So each fragment is put beside the
-// fullest copy that it agrees with. Returns those fragments.
-fn settle_fragments(edit draft: Draft, collation: Collation) -> Set<Size> {
+// fullest copy that it agrees with.
+fn settle_fragments(edit draft: Draft, collation: Collation) {
   gaps = List.filled_by(collation.names.size, witness => {
     draft.packing.places.count(at => collation.places[at].readings[witness] is none)
   })
 
   fullest_first = draft.copies().sorted_by(witness => (gaps[witness], witness))
-  var fragments = Set<Size>()
   for witness in fullest_first {
     fuller = fullest_first.filter(other => gaps[other] < gaps[witness])
-    if not fuller.is_empty() and draft.move_beside_any(witness, fuller) { fragments.add(witness) }
+    if not fuller.is_empty() { draft.move_beside_any(witness, fuller) }
   }
-
-  fragments
 }
 
 // A mixed copy's sources look mixed too, so the true mixture may lie between the best suspect and
@@ -235,9 +232,10 @@ fn find_suspects(
 ) -> List<Suspect> {
   claim every suspect in result { inquiry.allows(suspect) }
 
-  Inquiry { guide, min_saving, fragments, .. } = inquiry
+  Inquiry { guide, min_saving, .. } = inquiry
 
-  // What descends from a piece mustn't include the root. Without one, it's the smaller side.
+  // What descends from a piece mustn't include the root. Without one, it's the smaller side,
+  // once its strays are left out.
   all_copies = draft.copies()
   has_root = all_copies.any(witness => guide == witness)
   max_copies = if has_root { all_copies.size } else { all_copies.size / 2 }
@@ -247,14 +245,11 @@ fn find_suspects(
     var copies = draft.copies_in(piece)
     if guide is some(witness) and copies.has(witness) { continue }
 
-    // Its fragments aren't counted yet, since they may turn out to be strays.
-    if copies.count(witness => not fragments.has(witness)) > max_copies { continue }
-
     var trial = try_two_sources(edit draft, piece, draft.side(piece), min_saving) else continue
     strays = find_strays(edit draft, trial, copies, collation)
     if not strays.is_empty() {
       copies.retain(witness => not strays.has(witness))
-      wordings = draft.side_without(piece, Set.of(strays)) else continue
+      wordings = draft.side_without(piece, strays) else continue
       trial = try_two_sources(edit draft, piece, wordings, min_saving) else continue
     }
 
@@ -305,35 +300,89 @@ fn try_two_sources(edit draft: Draft, piece: End, wordings: Row, min_saving: Int
 }
 
 // Finds the copies that have gaps wherever the piece departs from one of its sources, and would fit
-// that source as well as they fit the piece. The search leaves such a fragment wherever it lands.
-fn find_strays(
-  edit draft: Draft,
-  trial: Trial,
-  copies: [Size],
-  collation: Collation,
-) -> List<Size> {
-  var strays = List<Size>()
+// that source as well as they fit the piece, alone or together. The search leaves such fragments
+// wherever they land.
+fn find_strays(edit draft: Draft, trial: Trial, copies: [Size], collation: Collation) -> Set<Size> {
+  var strays = Set<Size>()
   for i, misfits in trial.sources {
-    departures = packed.members(misfits).map(bit => draft.packing.places[bit])
-    fragments = copies
-      .filter(witness => departures.all(at => collation.places[at].readings[witness] is none))
-      .map(witness => (witness, draft.present_cost(witness)))
+    var fragments = with_gaps_at(trial.evidence()[1 - i], copies, draft.packing, collation)
     if fragments.is_empty() { continue }
-    draft.each_site(trial.piece, (packing, site, near, far) => {
-      if site != trial.source_sites[i] { return }
-      for (witness, cost) in fragments {
-        if packing.cost_to_attach(packing.rows[witness], near, far, cost + 1) <= cost {
-          _ = strays.push_unique(witness)
-        }
+    source = draft.wordings_at(trial.piece, trial.source_sites[i])
+    packing = draft.packing
+
+    // Where the rest have gaps, the fragments' own slips would pass for the piece's departures.
+    rest = draft.side_without(trial.piece, Set.of(fragments)) else panic("some have the evidence")
+    departures =
+      packed.members(packing.clashes(rest, source)).filter(bit => packed.has(misfits, bit))
+    fragments = with_gaps_at(departures, fragments, packing, collation)
+    for part in draft.pieces_among(trial.piece, Set.of(fragments)) {
+      if packing.cost_of_clashes(draft.side(part), source) <= draft.present_cost(part) {
+        strays.extend(draft.copies_in(part))
       }
-    })
+    }
+
+    // Nor need those that share a slip be a piece, since a copy with a gap there can come between.
+    for sharers in linked_by_slips(fragments, source, packing, collation) {
+      if not strays.has_all(sharers) and draft.can_leave_for(source, trial.piece, sharers) {
+        strays.add_all(sharers)
+      }
+    }
   }
 
   strays
 }
 
+// Keeps the copies that have a gap at each of these packed places.
+fn with_gaps_at(
+  bits: [Size],
+  copies: [Size],
+  packing: Packing,
+  collation: Collation,
+) -> List<Size> {
+  copies.filter(witness => {
+    bits.all(bit => collation.places[packing.places[bit]].readings[witness] is none)
+  })
+}
+
+// Some copies, and each packed place at which one departs from a source, with its reading there.
+type Sharers { copies: Set<Size>, slips: Set<(Size, Size?)> }
+
+// The sets of two or more of these copies that are linked by wordings which the source doesn't
+// have.
+fn linked_by_slips(
+  copies: [Size],
+  source: Row,
+  packing: Packing,
+  collation: Collation,
+) -> List<Set<Size>> {
+  var sets = List<Sharers>()
+  for witness in copies {
+    slips = packed.members(packing.clashes(packing.rows[witness], source)).map(bit => {
+      (bit, collation.places[packing.places[bit]].readings[witness])
+    })
+
+    var joined = Sharers { copies: Set.of([witness]), slips: Set.of(slips) }
+    while sets.find_where(other => slips.any(slip => other.slips.has(slip))) is some(at) {
+      other = sets.swap_remove(at)
+      joined.copies.add_all(other.copies)
+      joined.slips.add_all(other.slips)
+    }
+
+    sets.push(joined)
+  }
+
+  sets.filter(it => it.copies.size > 1).map(it => copy it.copies)
+}
+
 // Counts the places that fit neither source.
 fn Trial.left(self) -> Size { count_common(@sources[0], @sources[1]) }
+
+// For each source, the packed places that fit it and not the other.
+fn Trial.evidence(self) -> List<List<Size>> {
+  [0, 1].map(i => {
+    packed.members(@sources[1 - i]).filter(bit => not packed.has(@sources[i], bit))
+  })
+}
 
 // How often changes coincide on the tree as a whole.
 type Background {
@@ -404,7 +453,8 @@ fn describe(suspect: Suspect, suspects: [Suspect], draft: Draft, collation: Coll
     }
   }
 
-  var sources = suspect.evidence().map(bits => describe_source(bits, suspect, draft, collation))
+  var sources =
+    suspect.trial.evidence().map(bits => describe_source(bits, suspect, draft, collation))
   sources.sort_by(source => (-source.places.size, source.nearest_copy[..]))
 
   // Two pieces may differ only by their strays.
@@ -431,20 +481,13 @@ fn Suspect.names(self, collation: Collation) -> List<Text> {
   @copies.sorted().map(witness => copy collation.names[witness])
 }
 
-// For each source, the packed places that fit it and not the other.
-fn Suspect.evidence(self) -> List<List<Size>> {
-  [0, 1].map(i => {
-    packed.members(@trial.sources[1 - i]).filter(bit => not packed.has(@trial.sources[i], bit))
-  })
-}
-
 fn Suspect.is_rival_of(self, other: Suspect) -> Bool {
   if @trial.saved < other.trial.saved or Set.of(@copies).has_any(Set.of(other.copies)) {
     return false
   }
 
-  disputed = Set.of(other.evidence().flat_map(bits => copy bits))
-  @evidence().all(bits => bits.count(bit => disputed.has(bit)) >= other.trial.saved)
+  disputed = Set.of(other.trial.evidence().flat_map(bits => copy bits))
+  @trial.evidence().all(bits => bits.count(bit => disputed.has(bit)) >= other.trial.saved)
 }
 
 // The nearest copy has the most of the evidence, and then the most else in common with the suspect.
