@@ -3,6 +3,7 @@ import stemma { Mixture, Options, Source, Witness, reconstruct }
 import ../core/families { Scribes, blend, grow_family }
 import ../core/samples { noise, witnesses }
 import ./drawn { damaged_family, solve }
+import ./lines { mixture_lines }
 
 // A and B each made their own changes to O.
 fn with_two_lines(others: [Str]) -> List<Witness> {
@@ -94,10 +95,25 @@ fn with_own_changes(count: Size) -> List<Witness> {
   copies
 }
 
-test "a second source has to save a fifth of a copy's changes" {
+test "a rival needn't save a fifth of its changes" {
+  found = reconstruct(with_own_changes(each(12, 13)), Options { ..from_o, seed: each(0..20) })
+  expect mixture_lines(found) == [
+    "A + A2: like X at #0 #1 #2 #3, but like O at #7 #8 #9. Or else the mixture is B + B2, or X",
+  ]
+}
+
+test "to be flagged, a copy has to save a fifth of its changes" {
+  // A and B have too many slips to be flagged themselves.
   count = each(12, 13)
-  [mixture] = reconstruct(with_own_changes(count), from_o).mixtures else panic("there's one")
-  expect ([mixture.copies] + mixture.rivals).has(["X"]) == (count == 12)
+  var copies = with_own_changes(count).filter(it => not it.name.ends_with("2"))
+  for name in ["A", "B"] {
+    for edit witness in copies {
+      witness.wording.grow_by(20, if witness.name == name { "z" } else { "-" })
+    }
+  }
+
+  expected: List<List<Text>> = if count == 12 { [["X"]] } else { [] }
+  expect flagged(copies) == expected
 }
 
 test "gaps are no evidence of mixing" {
