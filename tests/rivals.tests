@@ -36,9 +36,13 @@ fn four_kindreds(seed: Int) -> List<Witness> {
   copies
 }
 
+fn origin_for(seed: Int) -> Origin {
+  [Origin.unknown, Origin.original("O0"), Origin.outsider("O0")][seed % 3]
+}
+
 // Expects one mixture, in which each kindred that can't hold the root is flagged or is a rival.
 fn expect_each_kindred_named(seed: Int, whole: [Witness], scraps: [Witness]) {
-  origin = [Origin.unknown, Origin.original("O0"), Origin.outsider("O0")][seed % 3]
+  origin = origin_for(seed)
   letters = ["A", "B", "O", "X"].filter(letter => letter != "O" or origin is :unknown)
   names = whole.map(it => copy it.name)
   mixtures = reconstruct(whole + scraps, Options { origin, seed }).mixtures
@@ -66,6 +70,32 @@ test "fragments of those copies hide none of the kindreds" {
   })
 
   expect_each_kindred_named(seed, whole, scraps)
+}
+
+test "a kindred is named however many slips it has, so long as another is flagged" {
+  set_time_limit(120s)
+  var with_mixtures = 0
+  for seed in 0..300 {
+    var whole = four_kindreds(seed), rng = random.stream(seed, 1)
+    for letter in rng.sample(["A", "B", "X"], rng.between(1, 2)) {
+      // The slips are either one copy's own, or shared by its whole kindred.
+      if rng.chance(0.5) {
+        whole.retain(it => not it.name.starts_with(letter) or it.name == "{letter}0")
+      }
+
+      slips = rng.below(60)
+      for edit witness in whole {
+        witness.wording.grow_by(slips, if witness.name.starts_with(letter) { "slip" } else { "-" })
+      }
+    }
+
+    // Nothing is flagged if the only kindred with few slips branches off copy by copy.
+    if reconstruct(whole, Options { origin: origin_for(seed), seed }).mixtures == [] { continue }
+    expect_each_kindred_named(seed, whole, [])
+    with_mixtures += 1
+  }
+
+  expect with_mixtures >= 200
 }
 
 // Adds a set of scraps of one kindred's ancestor. They keep only A's places or only B's, so they
@@ -114,7 +144,7 @@ test "no scraps that fit two kindreds are named in either, whatever slips they s
     whole = four_kindreds(seed)
     var copies = copy whole, rng = random.stream(seed, 1)
     for _ in 0..1 + seed % 2 { add_scraps(edit copies, whole, edit rng) }
-    origin = [Origin.unknown, Origin.original("O0"), Origin.outsider("O0")][seed % 3]
+    origin = origin_for(seed)
     mixtures = reconstruct(copies, Options { origin, seed, attempts: 2 }).mixtures
 
     // If a slip that coincides is cited as evidence, the scraps have wording from both sources.
