@@ -47,7 +47,7 @@ None.
 - Among copies with equally much of a source's evidence, the nearest has the most else in common with the flagged copy. That's counted at the places where two or more wordings are each in several copies, since a copy's own slips say nothing of kinship. In a tie, it has the fewest variations of its own, and then the first name in text order.
 - A source's nearest copy is never one that was suspected earlier in the search, whether or not that one was flagged.
 - The original and the outsider are never flagged as mixed.
-- If other copies would settle the same conflict as well, one is flagged and the others are named as its rivals. A rival saves at least as many changes as the flagged copy, so near rivals aren't named.
+- If other copies would settle the same conflict as well, one is flagged and the others are named as its rivals. A rival saves at least as many changes as the flagged copy, so near rivals aren't named. It needn't save a fifth of its own changes.
 - A blend of a copy and its own direct source looks like a step between them, and isn't flagged.
 - The report marks a loose copy with `(?)`, and a change that isn't certain with `(or elsewhere)`.
 - With a length, a wording is cut before the first space that has that many characters before it and keeps rule 12. So a space is passed over if another wording has the same text up to and including it, or if another is just what would be printed, `…` and all. With no space left, the wording is printed whole.

@@ -58,8 +58,9 @@ pub spec fn is_fair(mixture: Mixture, collation: Collation, guide: Size?, min_sa
 // estimate, and the numbers here were chosen on made-up families. tests/mixing.tests measures them.
 const max_chance = 0.05
 
-// A second source has to explain a fifth of a suspect's changes. A copy with very many changes of
-// its own will match any other in a few, and a small family is too little to measure how often.
+// A suspect is only flagged if a second source explains a fifth of its changes, but any may be a
+// rival. A copy with very many changes of its own will match any other in a few, and a small family
+// is too little to measure how often.
 const max_unexplained_per_saved = 4
 
 // Several mixed copies make coincidence look common, and so can hide each other. So this many
@@ -103,14 +104,8 @@ spec fn Inquiry.allows(self, suspect: Suspect) -> Bool {
   suspect.trial.saved >= @min_saving and every witness in suspect.copies { @guide != witness }
 }
 
-// The suspects that were found, with the best of them and the tree that it's a piece of.
-type Survey {
-  draft: Draft,
-  background: Background,
-  suspects: List<Suspect>,
-  best: Suspect,
-  rank: Rank,
-}
+// The best suspect that could be flagged, and the tree that it's a piece of.
+type Survey { draft: Draft, background: Background, best: Suspect, rank: Rank }
 
 // The tree has to be packed without weights, since its costs are taken for counts of changes.
 // `guide` is the original or the outsider, if there is one. The clearest mixture comes first.
@@ -133,8 +128,8 @@ pub fn find_mixtures(
     invariant every mixture in mixtures { is_fair(mixture, collation, guide, min_saving) }
     invariant every held in set_aside { is_fair(held.1, collation, guide, min_saving) }
 
-    found = survey_with_ties(draft, inquiry, collation) else break
-    Survey { draft: surveyed, background, suspects, best: suspect, rank: _ } = take found
+    (found, suspects) = survey_with_ties(draft, inquiry, collation) else break
+    Survey { draft: surveyed, background, best: suspect, rank: _ } = take found
     draft = surveyed
     set_aside.push((suspect, describe(suspect, suspects, draft, collation)))
     rate = background.rate_without(suspect)
@@ -173,19 +168,32 @@ fn settle_fragments(edit draft: Draft, collation: Collation) {
 // A mixed copy's sources look mixed too, so the true mixture may lie between the best suspect and
 // its sources. But copies that come from one version there can branch off one by one at no more
 // cost, and then they aren't a piece. So they're also tried on a tree where they hang together.
-fn survey_with_ties(take draft: Draft, inquiry: Inquiry, collation: Collation) -> Survey? {
-  claim if result is some(found) {
+// Returns the better survey, and the suspects from both trees.
+fn survey_with_ties(
+  take draft: Draft,
+  inquiry: Inquiry,
+  collation: Collation,
+) -> (Survey, List<Suspect>)? {
+  claim if result is some((found, _)) {
     inquiry.allows(found.best) and identical(found.draft.packing, draft.packing)
   }
 
-  pieces = draft.ends()
-  var found = try survey(draft, pieces, inquiry, collation)
+  var tree = draft
+  pieces = tree.ends()
+  var suspects = find_suspects(edit tree, pieces, inquiry, collation)
+  var found = try survey(tree, suspects, inquiry, collation)
   offshoots = found.offshoots()
-  (gathered, groups) = found.draft.gathered(offshoots) else return found
-  var other = survey(gathered, offshoots + groups, inquiry, collation) else return found
-  if other.rank < found.rank { swap(edit found, edit other) }
-  found.suspects.extend(other.suspects)
-  found
+  if found.draft.gathered(offshoots) is some((gathered, groups)) {
+    tree = gathered
+    more = find_suspects(edit tree, offshoots + groups, inquiry, collation)
+    if survey(tree, more, inquiry, collation) is some(other) and other.rank < found.rank {
+      found = other
+    }
+
+    suspects.extend(more)
+  }
+
+  (found, suspects)
 }
 
 // The sides that branch off between the best suspect and its farther source.
@@ -196,17 +204,23 @@ fn Survey.offshoots(self) -> List<End> {
   if a.size > b.size { a } else { b }
 }
 
-// Returns none if none of these pieces is a suspect.
-fn survey(take tree: Draft, pieces: [End], inquiry: Inquiry, collation: Collation) -> Survey? {
+// Returns none if none of these suspects could be flagged.
+fn survey(
+  take draft: Draft,
+  suspects: [Suspect],
+  inquiry: Inquiry,
+  collation: Collation,
+) -> Survey? {
+  proved require every suspect in suspects { inquiry.allows(suspect) }
+
   claim if result is some(found) {
-    inquiry.allows(found.best) and identical(found.draft.packing, tree.packing)
+    inquiry.allows(found.best) and identical(found.draft.packing, draft.packing)
   }
 
-  var draft = tree
   background = measure_background(draft, collation)
-  suspects = find_suspects(edit draft, pieces, inquiry, collation)
-  best = copy try suspects.min_by(it => it.rank(background, inquiry.family_size))
-  Survey { rank: best.rank(background, inquiry.family_size), draft, background, suspects, best }
+  eligible = suspects.filter(it => it.unexplained <= it.trial.saved * max_unexplained_per_saved)
+  best = copy try eligible.min_by(it => it.rank(background, inquiry.family_size))
+  Survey { rank: best.rank(background, inquiry.family_size), draft, background, best }
 }
 
 // The lowest is the best. Where a copy and its source would save as much, the one that's left with
@@ -254,7 +268,7 @@ fn find_suspects(
     }
 
     unexplained = trial.left() + if copies is [lone] { draft.own_wordings(lone) } else { 0 }
-    if copies.size <= max_copies and unexplained <= trial.saved * max_unexplained_per_saved {
+    if copies.size <= max_copies {
       suspects.push(Suspect { trial, copies, strays, unexplained })
     }
   }
