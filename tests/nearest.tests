@@ -1,6 +1,7 @@
 // Tries the rule for a source's nearest copy, where several have equally much of its evidence.
 import stemma { Options, Witness, reconstruct }
 import ../core/samples { witnesses }
+import ./lines { mixture_lines }
 
 const from_o = Options { origin: :original("O") }
 
@@ -19,6 +20,39 @@ test "of the copies that have all the evidence, the one that differs least is ci
   expect found.report().contains(
     "\n  X: like A at #0 #1 #2 #3, but like B at #7 #8 #9. Or else the mixture is A + C + D, or B\n"
   )
+}
+
+// A has lost its end, and differs from C only by C's two slips.
+fn lines_beside_lost_end(others: [Str]) -> List<Text> {
+  copies = witnesses([
+    "O -------------------",
+    "A aaaaaaa---------???",
+    "C aaaaaaa-------cc---",
+    "C2 aaaaaaa-------cc---",
+    "B -------bbbbbbb-----",
+    "B2 -------bbbbbbb--ttt",
+    "B3 -------bbbbbbb--ttt",
+  ]) + witnesses(others)
+
+  mixture_lines(reconstruct(copies, Options { ..from_o, seed: each(0..20) }))
+}
+
+const like_a =
+  "like A at #0 #1 #2 #3, but like B at #7 #8 #9. Or else the mixture is A + C + C2, or B + B2 + B3"
+
+test "the mixed copy's gaps and its own wordings are nothing in common with a copy" {
+  x = each("X aaaa---bbb------???", "X aaaa---bbb------zzz")
+  expect lines_beside_lost_end([x]) == ["X: {like_a}"]
+}
+
+test "nor is a place where each of a group has a gap or a wording of its own" {
+  expect lines_beside_lost_end(["X aaaa---bbb------???", "Y aaaa---bbb------y?y"])
+    == ["X + Y: {like_a}"]
+}
+
+test "a fragment that isn't in the group doesn't fill the mixed copy's gaps" {
+  expect lines_beside_lost_end(["X aaaa---bbb------???", "scrap aaa?????????????---"])
+    == ["X: {like_a}"]
 }
 
 // How a copy departs from X's first source, apart from the evidence.
