@@ -1,5 +1,7 @@
 // Tries the rule for a source's nearest copy, where several have equally much of its evidence.
-import stemma { Options, Witness, reconstruct }
+import random
+import stemma { Options, Source, Witness, reconstruct }
+import ../core/families { Scribes, blend, grow_family }
 import ../core/samples { witnesses }
 import ./lines { mixture_lines }
 
@@ -94,4 +96,81 @@ test "the nearest copy has the most else in common, and then the fewest slips of
   [mixture] = reconstruct(copies, from_o).mixtures else panic("there's one")
   expect mixture.copies == ["X"] and mixture.sources[0].places == [0, 1, 2, 3]
   expect nearest?.0 == mixture.sources[0].nearest_copy
+}
+
+// A family with many gaps, a mixed copy that has more and some wordings of its own, and scraps that
+// may have wording there. The mixed copy may be given twice, with other gaps.
+fn worn_family(seed: Int) -> List<Witness> {
+  var rng = random.stream(seed, 1)
+  scribes = Scribes { copies: 12, places: 120, slips: 10, may_coincide: false }
+  whole = grow_family(seed, scribes).witnesses
+  sources = rng.sample(whole, 2)
+  mixed = blend(seed, "mixed", sources[0], sources[1])
+  var copies = whole.map(it => worn(it, it.name, 0.15, edit rng))
+  for number in 0..rng.between(1, 2) {
+    var member = worn(mixed, "mixed {number}", 0.4, edit rng)
+    for _ in 0..rng.below(4) { member.wording[rng.below(scribes.places)] = member.name }
+    copies.push(member)
+  }
+
+  for number in 0..rng.below(4) {
+    copies.push(worn(sources[number % 2], "scrap {number}", 0.9, edit rng))
+  }
+
+  copies
+}
+
+fn worn(whole: Witness, name: Str, loss: F64, edit rng: random.Rng) -> Witness {
+  Witness {
+    name,
+    wording: whole.wording.map(text => if rng.chance(loss) { none } else { copy text }),
+  }
+}
+
+// Goes by the rule in NOTES.md, for a group whose members have no two shared wordings at one place.
+fn nearest_by_the_rule(source: Source, group: [Text], copies: [Witness]) -> Text? {
+  places = List<Size>.filled_by(copies[0].wording.size, at => at)
+  telling = places.filter(at => shared_wordings(copies, at).size >= 2)
+  members = copies.filter(it => group.has(it.name))
+  others = copies.filter(it => not group.has(it.name))
+  nearest = others.min_by(other => {
+    in_common = telling.filter(at => {
+      other.wording[at] is not none and members.any(it => it.wording[at] == other.wording[at])
+    })
+
+    own = places.count(at => {
+      text = other.wording[at] else return false
+      shared = shared_wordings(copies, at)
+      not shared.has(text)
+        and (not shared.is_empty()
+          or copies.any(it => it.wording[at] is some(rival) and rival < text))
+    })
+
+    (-source.places.count(at => in_common.has(at)), -in_common.size, own, other.name[..])
+  })
+
+  nearest?.name
+}
+
+fn shared_wordings(copies: [Witness], at: Size) -> Set<Text> {
+  texts = copies.filter_map(it => copy it.wording[at])
+  Set.of(texts.filter(text => texts.count(it => it == text) >= 2))
+}
+
+test "among gaps and scraps, the nearest copy goes by wording that both really have" {
+  set_time_limit(120s)
+  var checked = 0
+  for seed in 0..200 {
+    copies = worn_family(seed)
+    [mixture] =
+      reconstruct(copies, Options { origin: :original("0"), attempts: 2 }).mixtures else continue
+    if not mixture.copies.all(name => name.starts_with("mixed")) { continue }
+    for source in mixture.sources {
+      expect nearest_by_the_rule(source, mixture.copies, copies) == source.nearest_copy
+    }
+
+    checked += 1
+  }
+
+  expect checked >= 50
 }
