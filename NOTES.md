@@ -7,7 +7,7 @@ None.
 1. The number of changes that I'm told is exactly the fewest that the returned tree needs.
 2. The changes listed on the branches are that many, and they are just what turns the wording at one end into the wording at the other.
 3. Each of my copies is on the tree once, with the wording that I gave it.
-4. A gap is never taken for wording: it supports no branch, costs no change, and is no evidence of mixing.
+4. A gap is never taken for wording: it supports no branch, costs no change, is no evidence of mixing, and is nothing that two copies have in common.
 5. Every branch has a change that it can't do without.
 6. Moving one branch somewhere else never gives a tree that costs less.
 7. The tree has no root unless I name an original or an outsider.
@@ -44,7 +44,7 @@ None.
 - In the search for mixtures, a fragment goes with the fullest copy that it agrees with and can join at no cost, wherever the returned tree shows it.
 - Where no two copies agree at a place, each is taken to have a change of its own there, but for the first in text order. Those changes count against its being flagged as mixed.
 - A fragment isn't named in a mixed group, or in a rival one, if it has gaps wherever the group departs from one of its sources and fits that source just as well. Nor are fragments that share slips, or one that's given twice, if they all have those gaps and together fit it just as well. A slip of theirs isn't the group's departure, and their wording isn't counted as its evidence.
-- Among copies with equally much of a source's evidence, the nearest has the most else in common with the flagged copy. That's counted at the places where two or more wordings are each in several copies, since a copy's own slips say nothing of kinship. In a tie, it has the fewest variations of its own, and then the first name in text order.
+- Among copies with equally much of a source's evidence, the nearest has the most else in common with the flagged copy. That's counted at the places where two or more wordings are each in several copies, since a copy's own slips say nothing of kinship. A place where the flagged copy has a gap, or a wording that no other copy has, is nothing in common with any copy. For a group, that's a place where each member has a gap or a wording found nowhere outside the group. In a tie, it has the fewest variations of its own, and then the first name in text order.
 - A source's nearest copy is never one that was suspected earlier in the search, whether or not that one was flagged.
 - The original and the outsider are never flagged as mixed.
 - If other copies would settle the same conflict as well, one is flagged and the others are named as its rivals. A rival saves at least as many changes as the flagged copy, so near rivals aren't named. It needn't save a fifth of its own changes.

@@ -187,6 +187,7 @@ They don't show that the tree is a good one, that the printed report matches the
 - The mixtures are those that you'd get if the outsider had a gap wherever no other copy has its wording.
 - Equal weights change only the cost, the supports and how the report is written.
 - The true history is found, and so are the mixed copies, with their sources, places and rivals. Each place is listed once, in rising order, and there a flagged copy shares its wording with some copy outside its group.
+- A source's nearest copy is chosen by wording that it and a flagged copy both have, and never by a gap.
 - A rival is named however many slips of its own it has.
 - Fragments aren't named in a mixed or a rival group for their gaps alone, whether they stand alone, share slips or are given twice.
 - A change is marked `(in a gap)` just if it leads to copies that don't have its wording, and the report words every gap that an ancestor's copies leave, unless every copy has it.

@@ -519,11 +519,18 @@ fn describe_source(
 
   packing = draft.packing
   others = draft.copies().filter(witness => not suspect.copies.has(witness)).sorted()
+  wordings = draft.side_without(suspect.trial.piece, suspect.strays) else panic("it has copies")
+
+  // A gap clashes with nothing, and nor does a wording that's packed as one.
+  is_worded = List.filled_by(packing.places.size, bit => {
+    suspect.copies.any(member => has_packed_wording(member, bit, packing, collation))
+  })
+
   nearest = others.min_by(witness => {
-    clashes = packing.clashes(packing.rows[witness], draft.side(suspect.trial.piece))
+    clashes = packing.clashes(packing.rows[witness], wordings)
     agrees = List.filled_by(packing.places.size, bit => {
-      collation.places[packing.places[bit]].readings[witness] is some(wording)
-        and wording < packing.shared[bit]
+      is_worded[bit]
+        and has_packed_wording(witness, bit, packing, collation)
         and not packed.has(clashes, bit)
     })
 
@@ -533,6 +540,11 @@ fn describe_source(
   places = evidence.map(bit => packing.places[bit]).sorted()
   inferred = places.filter(at => not is_shared(collation.places[at], nearest, suspect.copies))
   Source { nearest_copy: collation.names[nearest], places, inferred }
+}
+
+fn has_packed_wording(witness: Size, bit: Size, packing: Packing, collation: Collation) -> Bool {
+  reading = collation.places[packing.places[bit]].readings[witness]
+  reading is some(wording) and wording < packing.shared[bit]
 }
 
 // This goes by the copies' own readings. A group's packed wording is its ancestor's, which may
