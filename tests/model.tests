@@ -121,6 +121,15 @@ pub fn Tree.with_branch_collapsed(self, branch: Int) -> Tree {
   tree
 }
 
+// Moves the copy at this position in `stands` to a new point, which is linked to `source`.
+pub fn Tree.with_source(self, stand: Int, source: Int) -> Tree {
+  tip = @links.size + 1
+  var tree = copy self
+  tree.links.push((source, tip))
+  tree.stands[stand].1 = tip
+  tree
+}
+
 // Every tree that comes of cutting a branch, and joining one of its ends to the middle of a branch
 // on the other side.
 pub fn Tree.rearrangements(self) -> List<Tree> {
@@ -147,6 +156,15 @@ pub fn Tree.rearrangements(self) -> List<Tree> {
 // Says whether some points can be given a wording at a place without costing a change.
 pub fn Tree.allows(self, place: Int, points: [Int], text: Str) -> Bool {
   @fewest_changes_at(place, points.map(point => (point, copy text))) == @fewest_changes_at(place)
+}
+
+// Says whether a point can be given all of a copy's wording without costing a change.
+pub fn Tree.could_stand_at(self, witness: Witness, point: Int) -> Bool {
+  for place, reading in witness.wording {
+    if reading is some(text) and not @allows(place, [point], text) { return false }
+  }
+
+  true
 }
 
 test "the model's count is what trying every wording gives" (seed: u32) {

@@ -250,34 +250,24 @@ fn expect_supports(run: Solved) {
 test "a loose copy fits just the versions that could have its wording, or be its source" (
   seed: u32,
 ) {
-  expect_loose_copies(solved(seed))
+  expect_loose_copies(each(solved(seed), solve_weighed(seed, sample(seed))))
 }
 
 fn expect_loose_copies(run: Solved) {
-  Solved { found, tree, .. } = run
+  Solved { options, found, tree, .. } = run
   for i, (witness, home) in tree.stands {
-    touching = found.branches.filter(branch => branch.from == home or branch.to == home)
-    is_alone_at_tip = touching.size == 1 and found.versions[home].copies.size == 1
-    own = touching.filter(_ => is_alone_at_tip)
-    places = List.filled_by(witness.wording.size, place => place).filter(place => {
-      not own.any(branch => branch.changes.any(it => it.place == place and it.is_certain))
-    })
-
-    fitting = List<Size>
-      .filled_by(found.versions.size, point => point)
-      .filter(point => point != home and not own.any(it => it.from == point or it.to == point))
-      .filter(point => places.all(place => {
-        text = witness.wording[place] else return true
-        tree.allows(place, [point], text)
-      }))
-
+    others = List<Size>.filled_by(found.versions.size, point => point).filter(it => it != home)
     listed = found.loose.filter(it => it.name == witness.name).flat_map(it => copy it.also_fits)
-    expect listed == fitting
-    for point in listed {
-      var moved = copy tree
-      moved.links.push((point, found.versions.size))
-      moved.stands[i].1 = found.versions.size
-      expect moved.fewest_changes() <= found.change_count
+    if tree.lone_copy_at_tip(home) is none {
+      expect listed == others.filter(point => tree.could_stand_at(witness, point))
+      for point in listed {
+        expect tree.with_source(i, point).fewest_changes() <= found.change_count
+      }
+    } else {
+      expect listed
+        == others
+          .filter(point => not tree.links.has((home, point)) and not tree.links.has((point, home)))
+          .filter(point => tree.with_source(i, point).least_cost(options.weights) <= found.cost)
     }
   }
 }
