@@ -21,6 +21,7 @@ None.
 15. What's printed of a shortened wording is its true beginning, ends just before a space, and has at least as many characters as I asked for.
 16. A length changes nothing in the report but the wordings.
 17. The mixtures are those that I'd get if the outsider had a gap wherever no other copy has its wording.
+18. A copy alone with one branch is loose just if copying it from another version would cost no more. Its own version, and the one at its branch's other end, don't count.
 
 ## Other rules
 - A branch is supported, and kept, only if collapsing it would raise the number of changes. A change that could sit on another branch at the same cost isn't enough.
@@ -29,13 +30,14 @@ None.
 - If an inner branch or a copy's own branch could be collapsed, but not both, the inner one is. Among copies' own branches, the original's goes first and the outsider's last.
 - With an outsider, the root is the version at which it meets the others. If nothing tells it from that version, it stands at the root.
 - Neither the order of the copies nor naming an original or an outsider alters the cost or the number of changes.
-- Weights choose the tree. On that tree, collapsing, likely wordings, doubts, certain changes, supplied places, conflicts and loose copies go by the same rules at every place, minor or not.
+- Weights choose the tree. On that tree, collapsing, likely wordings, doubts, certain changes, supplied places and conflicts go by the same rules at every place, minor or not. So do loose copies, but for rule 18, in which each change costs its place's weight.
 - If all weights are equal, the result is the one without them, but for the cost, the supports and how the report is written. Weights that are all 1 still give the weighed report.
 - Problems with the copies and the origin come first. Then come the number of weights, the first weight out of range, and a threshold above 1 that no place reaches.
 - In every rule for mixtures, each significant place counts once, and every copy is taken to have a gap at each minor place. So an original or an outsider whose only wording is at minor places roots the tree, but mixtures are sought as if there were no root.
 - If rule 17 leaves the outsider no wording, or none where the others differ, mixtures are sought as if there were no root. The tree and its changes still use all its wording.
 - A tree with no root is listed from its middle.
 - In a tie, an ancestor keeps the wording of the version listed above it if it can, and otherwise takes the commonest, and then the first in text order.
+- A copy that isn't alone with one branch is loose if another version could have all of its wording at no more cost.
 - A copy that has only gaps is accepted, and fits every version.
 - A copy that has gaps wherever the others differ changes no mixture, and isn't counted among the copies in the rules for mixtures. If it's the original or the outsider, mixtures are sought as if there were no root. Any other fragment counts as one copy.
 - A version's wording has a gap only where every copy has one.

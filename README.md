@@ -145,6 +145,7 @@ X: like A at #0 #2 #3 (and a relative of A at #1), but like B at #7 #8 #9
 
 ## What to expect
 - The search moves branches until no single move helps. It returns one tree, and can't promise that no other is better.
+- A copy that stands alone with one branch is `loose` just if copying it from another version would cost no more, even where that adds a change at one place and saves one at another. Any other copy is loose if another version could have all its wording. Only single copies are tried, and only at the tree's versions, so a group may fit elsewhere, or a copy partway along a branch, without being marked.
 - A mixture is a hint. In made-up families of 10 to 100 copies, with a few hundred places and five or more slips in each copy, nine in ten lone mixtures of two clearly different copies were found. With few places, or with several mixtures among few copies, most are missed. In the families tried that had no mixture, at most 6 in 100 had a copy flagged.
 - An outsider may be distant, since in the search for mixtures, a wording that only the outsider has is taken as a gap. If that leaves it no wording, mixtures are sought as if there were no root. The tree and its changes still use all its wording. Any other distant copy can still bring false flags.
 - A mixed copy makes its sources look mixed too, so read its `rivals`: any of them may be the true one. Where slips coincide, the true one may not be named at all. That was so for about one flag in 100 in made-up families, and for up to one in ten where the mixed line was nearly half of the family. It can depend on the `seed`, so try a few before you rely on a mixture.
@@ -177,7 +178,7 @@ They don't show that the tree is a good one, that the printed report matches the
 
 **Tested against a slow model** that shares no code with the package. It's tried on thousands of small sets of copies, and on some dozens of larger ones, with up to 30 copies, 800 places or 15 wordings, with each kind of root, and with and without weights:
 - Moving one branch never lowers the cost.
-- The conflicts, doubts, certain changes and loose copies are exactly as the model has them. But both miss some copies that would fit elsewhere just as well (REVIEWS.md, bug 3).
+- The conflicts, doubts, certain changes and loose copies are exactly as the model has them. For a copy alone with one branch, the model moves it to each other version, and works out the whole cost again.
 - Ties are settled as NOTES.md says: an ancestor's wording, which branch is collapsed first, and where a tree with no root is listed from.
 
 **Only tested, on examples and made-up families,** and not on real manuscripts:

@@ -128,6 +128,9 @@ pub data Conflict {
 
 // A copy that could just as well stand at other versions, or have been copied from them, usually
 // because of its gaps. `also_fits` has their positions in `versions`.
+//
+// For a copy that stands alone with one branch, those are all the versions from which it could have
+// been copied at no more cost, but for its own and the one at that branch's other end.
 pub data Loose { name: Text, also_fits: List<Size> }
 
 // Finds a tree that explains the copies at a low cost. The order of the copies doesn't matter.
@@ -187,7 +190,7 @@ pub fn reconstruct(witnesses: [Witness], options: Options = Options {}) -> Stemm
   guide = find_guide(collation, options.origin)
   weighting = weigh(collation.places.size, options.weights, options.threshold)
   (shape, mixtures) = find_shape(collation, guide, weighting, options)
-  ties = find_ties(shape, collation)
+  ties = find_ties(shape, collation, weighting.weights)
   check_support(shape, collation, ties)
   versions = word_versions(shape, collation, ties)
   branches = list_branches(shape, versions, ties, weighting)

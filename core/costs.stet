@@ -84,6 +84,46 @@ pub fn Costs.forced_changes(self, focus: Size, neighbor: Size) -> List<Size> {
   places
 }
 
+// Visits each node whose costs at a place would change if a tip beside the focus were taken off.
+// `visit` gets the node, and its margins for the whole tree, with the tip and without.
+pub fn Costs.each_swayed(
+  self,
+  focus: Size,
+  tip: Size,
+  at: Size,
+  neighbors: [List<Size>],
+  visit: fn(Size, [Int], [Int]),
+) {
+  (whole, own) = (@at_place(focus, at), @at_place(tip, at))
+  var waiting: List<(Size, Size, List<Int>, List<Int>)> = [
+    (tip, focus, margins(whole, own, 0), margins(whole, own, -1)),
+  ]
+  while waiting.pop() is some((from, node, before, after)) {
+    if before == after { continue }
+    visit(node, before, after)
+    for next in neighbors[node] {
+      if next == from { continue }
+      beyond = @at_place(next, at)
+      waiting.push((node, next, passed_on(before, beyond), passed_on(after, beyond)))
+    }
+  }
+}
+
+// Does what `move_focus` does, for one place. Returns the neighbor's margins.
+fn passed_on(whole: [Int], beyond: [Int]) -> List<Int> {
+  margins(beyond, margins(whole, beyond, -1), 1)
+}
+
+// How much more than the cheapest each wording costs, once another side is counted in, or with a
+// sign of -1, out. A neighbor's side only shifts a cost by 1, so every margin from 2 up acts as 2.
+fn margins(costs: [Int], beyond: [Int], sign: Int) -> List<Int> {
+  least_beyond = beyond.min() else return []
+  var totals = List.filled_by(costs.size, i => costs[i] + sign * Int(beyond[i] > least_beyond))
+  least = totals.min() else return []
+  for edit total in totals { total = min(total - least, 2) }
+  totals
+}
+
 fn Costs.at_place(self, node: Size, at: Size) -> [Int] { @rows[node][@starts[at]..@starts[at + 1]] }
 
 fn must_differ(whole: [Int], beyond: [Int]) -> Bool {

@@ -108,7 +108,7 @@ fn digit_masks(numbers: [Int]) -> List<Mask> {
 }
 
 // Counts the wordings that several copies have. Being the commonest, they have the lowest numbers.
-fn count_shared(place: Place) -> Size {
+pub fn count_shared(place: Place) -> Size {
   claim result <= place.wordings.size
 
   var counts = List.filled(place.wordings.size, 0)

@@ -1,6 +1,7 @@
 // Finds what the evidence leaves open, where other answers need just as few changes.
 import ./collation { Collation, Place }
 import ./costs { Costs }
+import ./packed { count_shared }
 import ./shape { Shape }
 
 // What's open and what's settled at one node.
@@ -13,10 +14,22 @@ pub data Ties {
   fitting: List<Size>,
 }
 
-// Where a copy meets the others, and the places that change between there and the copy.
-type Footing { node: Size, own_changes: Set<Size> }
+// How a copy is judged at other nodes. It fits one if the weight of its misfits there, which are
+// the places where its wording isn't among the cheapest, is within the allowance.
+type Footing {
+  // Where it meets the others.
+  node: Size,
+  // The places that aren't counted, since they'd cost the same anywhere.
+  own_wordings: Set<Size> = Set(),
+  // What the rest cost where it is now.
+  allowance: Int = 0,
+  // The copy sways the cheapest wordings near it. So for some nodes, this has how much more its
+  // misfits weigh once it's taken off.
+  corrections: Map<Size, Int> = Map(),
+}
 
-pub fn find_ties(shape: Shape, collation: Collation) -> List<Ties> {
+// `weights` has one for each place.
+pub fn find_ties(shape: Shape, collation: Collation, weights: [Int]) -> List<Ties> {
   claim result.size == shape.parents.size
 
   var costs = Costs(shape, collation.places)
@@ -32,18 +45,11 @@ pub fn find_ties(shape: Shape, collation: Collation) -> List<Ties> {
     }
   })
 
-  footings = List.filled_by(shape.homes.size, witness => {
-    (home, node) = (shape.homes[witness], shape.joining_point(witness))
-    Footing {
-      node,
-      own_changes: if node == home { Set() } else { Set.of(found[max(home, node)].forced) },
-    }
-  })
-
+  footings = find_footings(shape, edit costs, collation.places, weights)
   visit_nodes(shape, edit costs, (focused, node) => {
     for witness, footing in footings {
       if node == shape.homes[witness] or node == footing.node { continue }
-      if fits(focused, node, witness, footing, collation.places) {
+      if fits(focused, node, witness, footing, collation.places, weights) {
         found[node].fitting.push(witness)
       }
     }
@@ -67,13 +73,60 @@ fn visit_nodes(shape: Shape, edit costs: Costs, visit: fn(Costs, Size)) {
   }
 }
 
-// A copy takes its own changes with it, so those places cost no more wherever it goes.
-fn fits(costs: Costs, focus: Size, witness: Size, footing: Footing, places: [Place]) -> Bool {
+// A copy that's alone at a tip takes its branch with it, so it may have misfits elsewhere that
+// weigh as much as those it has now. Any other copy may have none.
+fn find_footings(
+  shape: Shape,
+  edit costs: Costs,
+  places: [Place],
+  weights: [Int],
+) -> List<Footing> {
+  neighbors = shape.neighbors()
+  shared = places.map(place => count_shared(place))
+  var footings = List.filled_by(shape.homes.size, it => Footing { node: shape.joining_point(it) })
+  visit_nodes(shape, edit costs, (focused, node) => {
+    for witness, tip in shape.homes {
+      edit footing = footings[witness]
+      if node != footing.node or node == tip { continue }
+      for at, place in places {
+        wording = place.readings[witness] else continue
+        if wording >= shared[at] {
+          footing.own_wordings.add(at)
+          continue
+        }
+
+        if not focused.is_cheapest(node, at, wording) { footing.allowance += weights[at] }
+        focused.each_swayed(node, tip, at, neighbors, (other, before, after) => {
+          more = Int(after[wording] > 0) - Int(before[wording] > 0)
+          if more != 0 {
+            footing.corrections.get_or_insert(other, 0) += more * weights[at]
+          }
+        })
+      }
+
+      footing.allowance += footing.corrections.get(node) else 0
+    }
+  })
+
+  footings
+}
+
+fn fits(
+  costs: Costs,
+  focus: Size,
+  witness: Size,
+  footing: Footing,
+  places: [Place],
+  weights: [Int],
+) -> Bool {
+  var left = footing.allowance - (footing.corrections.get(focus) else 0)
   for at, place in places {
     wording = place.readings[witness] else continue
-    if not costs.is_cheapest(focus, at, wording) and not footing.own_changes.has(at) {
-      return false
+    if not costs.is_cheapest(focus, at, wording) and not footing.own_wordings.has(at) {
+      left -= weights[at]
     }
+
+    if left < 0 { return false }
   }
 
   true
