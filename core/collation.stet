@@ -165,13 +165,47 @@ pub fn Collation.silent_copies(self) -> Set<Size> {
 
 // Gives a copy a gap wherever no other copy has its wording.
 pub fn Collation.blank_own_wordings(edit self, witness: Size) {
-  for edit place in @places {
-    own = place.readings[witness] else continue
-    if place.readings.count(reading => reading == own) > 1 { continue }
-    var column = place.readings.map(reading => reading.map(number => copy place.wordings[number]))
-    column[witness] = none
-    place = number_wordings(column)
+  proved require @is_numbered() and witness < @names.size
+
+  claim @is_numbered() and @names == old @names and @places.size == (old @places).size
+  claim every at, place in @places { place.lacks_only_own((old @places)[at], witness) }
+
+  for edit place in @places { place.blank_own_wording(witness) }
+}
+
+// Says that a copy now has wording just if another has the same, and that the other copies agree
+// with each other and with it just where they did before.
+pub spec fn Place.lacks_only_own(self, before: Place, witness: Int) -> Bool {
+  @readings.size == before.readings.size
+    and (@wordings.is_empty() or not before.wordings.is_empty())
+    and (every i in 0..@readings.size {
+      every j in 0..@readings.size { j == witness or @agree(i, j) == before.agree(i, j) }
+    })
+    and (not (0 <= witness < @readings.size)
+      or @readings[witness] is none
+      or any j in 0..@readings.size { j != witness and @agree(witness, j) })
+}
+
+spec fn Place.agree(self, i: Int, j: Int) -> Bool {
+  0 <= i < @readings.size
+    and 0 <= j < @readings.size
+    and @readings[i] is not none
+    and @readings[i] == @readings[j]
+}
+
+fn Place.blank_own_wording(edit self, witness: Size) {
+  proved require @is_numbered(@readings.size) and witness < @readings.size
+
+  claim @is_numbered((old @readings).size) and @lacks_only_own(old self, witness)
+
+  own = @readings[witness] else return
+  for other, reading in @readings {
+    if other != witness and reading == own { return }
   }
+
+  var column = @readings.map(reading => reading.map(number => copy @wordings[number]))
+  column[witness] = none
+  self = number_wordings(column)
 }
 
 fn number_wordings(column: [Text?]) -> Place {
