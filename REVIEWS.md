@@ -1,5 +1,7 @@
 # Reviews
 
+Bugs 1 to 4 and 6 have since been fixed, but for one effect of bug 4: doubled scraps can still hide a mixture, as README.md says. Bug 5 is open.
+
 ## 2027-01-08, at 1aff230
 Three bugs, all in what's only tested. In the inputs below, each character is the wording at one place, and `?` is a gap. Options that aren't given have their defaults.
 
