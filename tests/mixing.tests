@@ -85,6 +85,13 @@ test "two matches are too few, unless the caller says so" {
   expect flagged(copies, Options { ..from_o, min_mixture_saving: 2 }) == [["X"]]
 }
 
+test "a mixture that saves less than the minimum is left as conflicts" {
+  options = Options { ..from_o, min_mixture_saving: 4, seed: each(0..20) }
+  found = reconstruct(with_two_lines(["X aaaa---bbb--------"]), options)
+  expect found.mixtures == [] and found.change_count == 19
+  expect found.conflicts.map(it => (it.place, it.extra_changes)) == [(7, 1), (8, 1), (9, 1)]
+}
+
 // A second source saves three of X's changes, and it has this many more that match nothing.
 fn with_own_changes(count: Size) -> List<Witness> {
   var copies = with_two_lines(["X aaaa---bbb--------"])

@@ -1,6 +1,6 @@
 // Tries the rule that a wording which only the outsider has is a gap in the search for mixtures.
 import random
-import stemma { Options, Origin, Witness, reconstruct }
+import stemma { Loose, Options, Origin, Witness, reconstruct }
 import ../core/families { Scribes, grow_family }
 import ../core/samples { witnesses }
 import ./drawn { damaged_family }
@@ -39,6 +39,30 @@ test "a true mixture is still found beside a distant outsider" {
   expect mixture_lines(reconstruct(copies, Options { ..beside_z, seed: each(0..20) })) == [
     "X: like A at #0 #1 #2 #3, but like B at #7 #8 #9. Or else the mixture is A + A2, or B + B2",
   ]
+}
+
+test "an outsider that shares no wording is loose, and leaves the mixture as with no root" {
+  family = witnesses([
+    "O ------------------",
+    "A aaaaaaa-----------",
+    "A2 aaaaaaa-------x---",
+    "B -------bbbbbbb----",
+    "B2 -------bbbbbbb-x--",
+    "X aaaa---bbb--------",
+  ])
+
+  seed = each(0..20)
+  found = reconstruct(family + witnesses(["Z zzzzzzzzzzzzzzzzzz"]), Options { ..beside_z, seed })
+  root = found.root else panic("the outsider gives it one")
+  home = found.version_of("Z") else panic("it's on the tree")
+  expect found.change_count == 37
+  expect found.branches.first_where(it => it.to == home)?.changes.size == 18
+
+  versions = List<Size>.filled_by(found.versions.size, i => i)
+  expect found.loose
+    == [Loose { name: "Z", also_fits: versions.filter(i => i != home and i != root) }]
+  expect found.mixtures.size == 1
+  expect found.mixtures == reconstruct(family, Options { seed }).mixtures
 }
 
 // Adds Z, which starts as one of the copies. It has its own wording at some or all of the places,
