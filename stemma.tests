@@ -1,4 +1,5 @@
 import ./core/samples { witnesses }
+import ./tests/lookups { source_of }
 
 // Writes each branch as in "A+B > *: 0 3", where * is a lost ancestor and the numbers are places.
 fn Stemma.sketch(self) -> List<Text> {
@@ -27,14 +28,10 @@ test "a lost ancestor is worded as no surviving copy is" {
 test "shared gaps don't outweigh one shared wording, but shared omissions do" {
   gaps = witnesses(["A xbaaa???", "B xabaaaaa", "C yaaba???", "D yaaabaaa"])
   expect reconstruct(gaps).change_count == 5
-  expect parent_of(reconstruct(gaps), "A") == parent_of(reconstruct(gaps), "B")
+  expect source_of(reconstruct(gaps), "A") == source_of(reconstruct(gaps), "B")
 
   omissions = gaps.map(it => Witness { ..it, wording: it.wording.map(text => some(text else "")) })
-  expect parent_of(reconstruct(omissions), "A") == parent_of(reconstruct(omissions), "C")
-}
-
-fn parent_of(found: Stemma, name: Str) -> Size? {
-  found.branches.first_where(branch => found.version_of(name) == branch.to)?.from
+  expect source_of(reconstruct(omissions), "A") == source_of(reconstruct(omissions), "C")
 }
 
 test "a gap is filled from the copy's relatives, unless every copy has it" {

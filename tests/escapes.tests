@@ -2,8 +2,7 @@
 import random
 import stemma { Options, Origin, Witness, reconstruct }
 import ./drawn { Solved, damaged_family, solve }
-
-const from_o = Options { origin: :original("O") }
+import ./examples { from_o }
 
 test "a line break and a quote are escaped in the report, and kept in the result" {
   copies = [

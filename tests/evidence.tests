@@ -4,7 +4,8 @@ import stemma { Mixture, Options, Origin, Source, Stemma, Witness, reconstruct }
 import ../core/families { Scribes, blend, grow_family }
 import ../core/samples { witnesses }
 import ./drawn { Solved, solve }
-import ./lines { mixture_lines }
+import ./examples { from_o }
+import ./lookups { mixture_lines }
 
 // X mixes the lines of A and B. Each row replaces the copy that has its name, or adds a new one.
 fn solved_with(rows: [Str]) -> Stemma {
@@ -19,7 +20,7 @@ fn solved_with(rows: [Str]) -> Stemma {
 
   given = witnesses(rows)
   kept = usual.filter(witness => not given.any(it => it.name == witness.name))
-  reconstruct(kept + given, Options { origin: :original("O") })
+  reconstruct(kept + given, from_o)
 }
 
 const rivals = ". Or else the mixture is A + A2, or B + B2"

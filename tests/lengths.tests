@@ -3,8 +3,7 @@ import random
 import stemma { Options, Stemma, Witness, reconstruct }
 import ../core/shorten { shown_slowly }
 import ./drawn { damaged_family, sample, solve, solve_weighed }
-
-const from_o = Options { origin: :original("O") }
+import ./examples { from_o }
 
 fn salt_and_eggs() -> Stemma {
   copies = [

@@ -1,21 +1,19 @@
 // Tries the rule for a copy that stands alone with one branch, and could have another source.
 import stemma { Loose, Options, Stemma, reconstruct }
 import ../core/samples { witnesses }
+import ./examples { from_o }
+import ./lookups { source_of }
 
 // X has one of A's slips and one of B's.
 fn between_two_lines(weights: [Int]) -> Stemma {
   copies = witnesses(["O ----", "A aa--", "B --bb", "X a?b?"])
-  reconstruct(copies, Options { origin: :original("O"), weights, seed: each(0..20) })
-}
-
-fn source_of_x(found: Stemma) -> Text {
-  branch = found.branches.first_where(it => found.version_of("X") == it.to) else panic("it has one")
-  found.versions[branch.from].copies.join(" = ")
+  reconstruct(copies, Options { ..from_o, weights, seed: each(0..20) })
 }
 
 fn expect_x_to_fit_the_other_line(found: Stemma) {
-  expect source_of_x(found) is "A" | "B"
-  other = if source_of_x(found) == "A" { "B" } else { "A" }
+  source = found.versions[source_of(found, "X")].copies
+  expect source == ["A"] or source == ["B"]
+  other = if source == ["A"] { "B" } else { "A" }
   also = found.version_of(other) else panic("it's on the tree")
   expect found.loose == [Loose { name: "X", also_fits: [also] }]
   expect found.report().contains("─ X(?)")
@@ -30,7 +28,8 @@ test "a copy is loose if another source would add a change at one place and save
 
 test "it isn't if the change that's added weighs more" {
   found = between_two_lines([1, 1, 5, 1])
-  expect source_of_x(found) == "B" and found.cost == 9 and found.loose == []
+  expect found.versions[source_of(found, "X")].copies == ["B"]
+  expect found.cost == 9 and found.loose == []
 }
 
 test "it is if the two weigh the same" {

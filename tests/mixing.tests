@@ -3,27 +3,15 @@ import stemma { Mixture, Options, Source, Witness, reconstruct }
 import ../core/families { Scribes, blend, grow_family }
 import ../core/samples { noise, witnesses }
 import ./drawn { damaged_family, solve }
-import ./lines { mixture_lines }
-
-// A and B each made their own changes to O.
-fn with_two_lines(others: [Str]) -> List<Witness> {
-  witnesses([
-    "O ------------------",
-    "A aaaaaaa-----------",
-    "A2 aaaaaaa-------x---",
-    "B -------bbbbbbb----",
-    "B2 -------bbbbbbb-x--",
-  ]) + witnesses(others)
-}
-
-const from_o = Options { origin: :original("O") }
+import ./examples { add_slips, from_o, mixed_x, with_two_lines }
+import ./lookups { mixture_lines }
 
 fn flagged(copies: [Witness], options: Options = from_o) -> List<List<Text>> {
   reconstruct(copies, options).mixtures.map(mixture => copy mixture.copies)
 }
 
 test "a copy that takes changes from two lines is flagged, with its sources" {
-  expect reconstruct(with_two_lines(["X aaaa---bbb--------"]), from_o).mixtures == [
+  expect reconstruct(with_two_lines([mixed_x]), from_o).mixtures == [
     Mixture {
       copies: ["X"],
       sources: [
@@ -37,8 +25,7 @@ test "a copy that takes changes from two lines is flagged, with its sources" {
 }
 
 test "without a root, a mixture can't be told from the ancestor of its sources, so both are named" {
-  [mixture] =
-    reconstruct(with_two_lines(["X aaaa---bbb--------"])).mixtures else panic("there's one")
+  [mixture] = reconstruct(with_two_lines([mixed_x])).mixtures else panic("there's one")
   named = [mixture.copies] + mixture.rivals
   expect named.has(["X"]) and named.has(["O"])
 }
@@ -55,10 +42,9 @@ test "a mixture of distant relatives is plain without a root" {
 }
 
 test "the report names a mixture's sources and its rivals" {
-  report = reconstruct(with_two_lines(["X aaaa---bbb--------"]), from_o).report()
-  expect report.lines().has(
-    "  X: like A at #0 #1 #2 #3, but like B at #7 #8 #9. Or else the mixture is A + A2, or B + B2"
-  )
+  expect mixture_lines(reconstruct(with_two_lines([mixed_x]), from_o)) == [
+    "X: like A at #0 #1 #2 #3, but like B at #7 #8 #9. Or else the mixture is A + A2, or B + B2",
+  ]
 }
 
 test "a copy that would save fewer changes isn't named as a rival" {
@@ -67,11 +53,11 @@ test "a copy that would save fewer changes isn't named as a rival" {
   found = reconstruct(copies, from_o)
   [mixture] = found.mixtures else panic("there's one")
   expect mixture.changes_saved == 4 and mixture.rivals == []
-  expect found.report().contains("\n  X: like B at #0 #1 #5 #6 #7, but like C at #2 #3 #4 #8\n")
+  expect mixture_lines(found) == ["X: like B at #0 #1 #5 #6 #7, but like C at #2 #3 #4 #8"]
 }
 
 test "copies of a mixed copy are flagged with it" {
-  copies = with_two_lines(["X aaaa---bbb--------", "Y aaaa---bbb-------y"])
+  copies = with_two_lines([mixed_x, "Y aaaa---bbb-------y"])
   expect flagged(copies, Options { ..from_o, seed: each(0..60) }) == [["X", "Y"]]
 }
 
@@ -87,18 +73,15 @@ test "two matches are too few, unless the caller says so" {
 
 test "a mixture that saves less than the minimum is left as conflicts" {
   options = Options { ..from_o, min_mixture_saving: 4, seed: each(0..20) }
-  found = reconstruct(with_two_lines(["X aaaa---bbb--------"]), options)
+  found = reconstruct(with_two_lines([mixed_x]), options)
   expect found.mixtures == [] and found.change_count == 19
   expect found.conflicts.map(it => (it.place, it.extra_changes)) == [(7, 1), (8, 1), (9, 1)]
 }
 
 // A second source saves three of X's changes, and it has this many more that match nothing.
 fn with_own_changes(count: Size) -> List<Witness> {
-  var copies = with_two_lines(["X aaaa---bbb--------"])
-  for edit witness in copies {
-    witness.wording.grow_by(count, if witness.name == "X" { "z" } else { "-" })
-  }
-
+  var copies = with_two_lines([mixed_x])
+  add_slips(edit copies, ["X"], count)
   copies
 }
 
@@ -113,12 +96,8 @@ test "to be flagged, a copy has to save a fifth of its changes" {
   // A and B have too many slips to be flagged themselves.
   count = each(12, 13)
   var copies = with_own_changes(count).filter(it => not it.name.ends_with("2"))
-  for name in ["A", "B"] {
-    for edit witness in copies {
-      witness.wording.grow_by(20, if witness.name == name { "z" } else { "-" })
-    }
-  }
-
+  add_slips(edit copies, ["A"], 20)
+  add_slips(edit copies, ["B"], 20)
   expected: List<List<Text>> = if count == 12 { [["X"]] } else { [] }
   expect flagged(copies) == expected
 }
@@ -152,7 +131,7 @@ test "a fragment of one source isn't named for having some of the evidence" {
 
 test "fragments of the sources don't hide a mixed copy by standing between them" {
   copies = with_two_lines([
-    "X aaaa---bbb--------",
+    mixed_x,
     "of_A a???????-?????????",
     "of_B ???????b??????????",
     "of_O ?-???????-????????",
@@ -209,7 +188,7 @@ test "a fragment is named with a mixed group if it shares a slip with one of the
 }
 
 test "the original is never flagged" {
-  copies = with_two_lines(["X aaaa---bbb--------"])
+  copies = with_two_lines([mixed_x])
   expect not flagged(copies, Options { origin: :original("X") }).any(names => names.has("X"))
 }
 

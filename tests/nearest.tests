@@ -3,9 +3,8 @@ import random
 import stemma { Options, Source, Witness, reconstruct }
 import ../core/families { Scribes, blend, grow_family }
 import ../core/samples { witnesses }
-import ./lines { mixture_lines }
-
-const from_o = Options { origin: :original("O") }
+import ./examples { add_slips, from_o }
+import ./lookups { mixture_lines }
 
 test "of the copies that have all the evidence, the one that differs least is cited" {
   copies = witnesses([
@@ -19,9 +18,8 @@ test "of the copies that have all the evidence, the one that differs least is ci
 
   found = reconstruct(copies, from_o)
   expect found.mixtures.size == 1
-  expect found.report().contains(
-    "\n  X: like A at #0 #1 #2 #3, but like B at #7 #8 #9. Or else the mixture is A + C + D, or B\n"
-  )
+  expect mixture_lines(found)
+    == ["X: like A at #0 #1 #2 #3, but like B at #7 #8 #9. Or else the mixture is A + C + D, or B"]
 }
 
 // A has lost its end, and differs from C only by C's two slips.
@@ -62,13 +60,6 @@ data Drift { shared_slips: Size, gaps: Size, own_slips: Size }
 
 fn each_drift() -> Drift {
   Drift { shared_slips: each(0, 1, 2), gaps: each(0, 1), own_slips: each(0, 1, 3) }
-}
-
-// Adds places at which only these copies have a slip.
-fn add_slips(edit copies: [Witness], names: [Text], count: Size) {
-  for edit witness in copies {
-    witness.wording.grow_by(count, if names.has(witness.name) { "slip" } else { "-" })
-  }
 }
 
 test "the nearest copy has the most else in common, and then the fewest slips of its own" {

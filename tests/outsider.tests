@@ -4,7 +4,8 @@ import stemma { Loose, Options, Origin, Witness, reconstruct }
 import ../core/families { Scribes, grow_family }
 import ../core/samples { witnesses }
 import ./drawn { damaged_family }
-import ./lines { mixture_lines }
+import ./examples { add_slips, like_both, mixed_x, with_two_lines }
+import ./lookups { branch_to, mixture_lines }
 
 const beside_z = Options { origin: :outsider("Z") }
 
@@ -22,41 +23,23 @@ test "a distant outsider gets no unmixed copy flagged, and keeps its changes on 
   found = reconstruct(copies, Options { ..beside_z, seed: each(0..20) })
   expect found.mixtures == []
   expect found.change_count == 27
-  expect found.branches.first_where(it => found.version_of("Z") == it.to)?.changes.size == 10
+  expect branch_to(found, "Z")?.changes.size == 10
 }
 
 test "a true mixture is still found beside a distant outsider" {
-  copies = witnesses([
-    "O ------------------",
-    "A aaaaaaa-----------",
-    "A2 aaaaaaa-------x---",
-    "B -------bbbbbbb----",
-    "B2 -------bbbbbbb-x--",
-    "X aaaa---bbb--------",
-    "Z z-----z------zz-zz",
-  ])
-
-  expect mixture_lines(reconstruct(copies, Options { ..beside_z, seed: each(0..20) })) == [
-    "X: like A at #0 #1 #2 #3, but like B at #7 #8 #9. Or else the mixture is A + A2, or B + B2",
-  ]
+  copies = with_two_lines([mixed_x, "Z z-----z------zz-zz"])
+  found = reconstruct(copies, Options { ..beside_z, seed: each(0..20) })
+  expect mixture_lines(found) == ["X: {like_both}"]
 }
 
 test "an outsider that shares no wording is loose, and leaves the mixture as with no root" {
-  family = witnesses([
-    "O ------------------",
-    "A aaaaaaa-----------",
-    "A2 aaaaaaa-------x---",
-    "B -------bbbbbbb----",
-    "B2 -------bbbbbbb-x--",
-    "X aaaa---bbb--------",
-  ])
-
+  family = with_two_lines([mixed_x])
   seed = each(0..20)
   found = reconstruct(family + witnesses(["Z zzzzzzzzzzzzzzzzzz"]), Options { ..beside_z, seed })
   root = found.root else panic("the outsider gives it one")
   home = found.version_of("Z") else panic("it's on the tree")
   expect found.change_count == 37
-  expect found.branches.first_where(it => it.to == home)?.changes.size == 18
+  expect branch_to(found, "Z")?.changes.size == 18
 
   versions = List<Size>.filled_by(found.versions.size, i => i)
   expect found.loose
@@ -116,9 +99,6 @@ test "an outsider's own wordings get no more unmixed families flagged" {
   var copies = grow_family(seed, scribes).witnesses
   copies.push(Witness { ..copies[0], name: "Z" })
   near = reconstruct(copies, Options { ..beside_z, attempts: 1 })
-  for edit witness in copies {
-    witness.wording.grow_by(100, if witness.name == "Z" { "z" } else { "a" })
-  }
-
+  add_slips(edit copies, ["Z"], 100)
   expect reconstruct(copies, Options { ..beside_z, attempts: 1 }).mixtures == near.mixtures
 }

@@ -1,6 +1,7 @@
 // Tries the rules for groups and rivals on families in which the right answer is known.
 import random
 import stemma { Options, Origin, Witness, reconstruct }
+import ./examples { add_slips }
 
 const places = 60
 
@@ -83,10 +84,8 @@ test "a kindred is named however many slips it has, so long as another is flagge
         whole.retain(it => not it.name.starts_with(letter) or it.name == "{letter}0")
       }
 
-      slips = rng.below(60)
-      for edit witness in whole {
-        witness.wording.grow_by(slips, if witness.name.starts_with(letter) { "slip" } else { "-" })
-      }
+      kindred = whole.map(it => copy it.name).filter(name => name.starts_with(letter))
+      add_slips(edit whole, kindred, rng.below(60))
     }
 
     // Nothing is flagged if the only kindred with few slips branches off copy by copy.

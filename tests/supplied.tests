@@ -1,14 +1,11 @@
 // Tries the rules that tell what was read in a copy from what was worked out for its gaps.
-import stemma { Options, Stemma, Witness, reconstruct }
+import stemma { Options, Witness, reconstruct }
 import ../core/samples { witnesses }
 import ./drawn { Solved, damaged_family, solve, solved }
-
-fn from_o(rows: [Str]) -> Stemma {
-  reconstruct(witnesses(rows), Options { origin: :original("O") })
-}
+import ./examples { from_o }
 
 test "a blank copy neither hides an ancestor's wording nor seems to have it" {
-  found = from_o(["O ----", "Q abq-", "R ab-r", "Z ????"])
+  found = reconstruct(witnesses(["O ----", "Q abq-", "R ab-r", "Z ????"]), from_o)
   expect found.versions.map(it => copy it.supplied) == [[], [0, 1, 2, 3], [], []]
   expect found.report() == """
     4 changes, with the root at O.
@@ -28,14 +25,14 @@ test "a blank copy neither hides an ancestor's wording nor seems to have it" {
 }
 
 test "a place that no copy has isn't supplied" {
-  found = from_o(["O ----?", "P a?--?", "Q abq-?", "R ab-r?"])
+  found = reconstruct(witnesses(["O ----?", "P a?--?", "Q abq-?", "R ab-r?"]), from_o)
   expect found.versions.map(it => copy it.supplied) == [[], [1], [], []]
   expect outline(found.report())[1] == `P: #0 "-" → "a", #1 "-" → "b" (in a gap)`
   expect listed_gaps(found.report()) == [`P: #1 "b"`]
 }
 
 test "a tie in the original's gap is listed, and the changes from it aren't marked" {
-  report = from_o(["O ?--", "A ax-", "B b-y"]).report()
+  report = reconstruct(witnesses(["O ?--", "A ax-", "B b-y"]), from_o).report()
   expect listed_gaps(report) == [`O: #0 "a" or "b"`]
   expect not report.contains("(in a gap)")
 }

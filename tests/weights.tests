@@ -1,6 +1,7 @@
 // Examples of weighed places.
 import stemma { Options, Origin, Problem, Stemma, Witness, reconstruct }
 import ../core/samples { witnesses }
+import ./lookups { mixture_lines, source_of }
 
 // O, if there is one, is the original.
 fn weighed(rows: [Text], weights: [Int], threshold: Int = 1) -> Stemma {
@@ -10,9 +11,8 @@ fn weighed(rows: [Text], weights: [Int], threshold: Int = 1) -> Stemma {
 }
 
 fn share_lost_source(found: Stemma, a: Str, b: Str) -> Bool {
-  sources =
-    [a, b].map(name => found.branches.first_where(it => found.version_of(name) == it.to)?.from)
-  sources[0] is some(source) and sources[1] == source and found.versions[source].copies == []
+  source = source_of(found, a)
+  source_of(found, b) == source and found.versions[source].copies == []
 }
 
 // Each branch as in "AC 3 weak", by the copies that it leads to, or * for a lost ancestor.
@@ -146,18 +146,15 @@ fn mixed(light: Size, threshold: Int) -> Stemma {
 test "a minor place isn't cited for a mixture, and the saving is a plain count" {
   found = mixed(0, 5)
   expect found.cost == 81 and found.mixtures.map(it => it.changes_saved) == [3]
-  expect found.report()
-    .lines()
-    .has("  X: like A at #1 #2 #3, but like B at #7 #8 #9. Or else the mixture is A, or B")
+  expect mixture_lines(found)
+    == ["X: like A at #1 #2 #3, but like B at #7 #8 #9. Or else the mixture is A, or B"]
 }
 
 test "a light place counts in full for a mixture, unless it's minor" {
   expect mixed(7, 5).cost == 77 and mixed(7, 5).mixtures == []
   expect mixed(7, 1).mixtures.size == 1
-  expect mixed(7, 1)
-    .report()
-    .lines()
-    .has("  X: like A at #0 #1 #2 #3, but like B at #7 #8 #9. Or else the mixture is A, or B")
+  expect mixture_lines(mixed(7, 1))
+    == ["X: like A at #0 #1 #2 #3, but like B at #7 #8 #9. Or else the mixture is A, or B"]
 }
 
 test "one copy costs nothing, and its weights are still checked" {
