@@ -1,5 +1,5 @@
 // The copies and options that many examples start from.
-import stemma { Options, Witness }
+import stemma { Options, Witness, reconstruct }
 import ../core/samples { witnesses }
 
 pub const from_o = Options { origin: :original("O") }
@@ -27,4 +27,16 @@ pub fn add_slips(edit copies: [Witness], names: [Text], count: Size) {
   for edit witness in copies {
     witness.wording.grow_by(count, if names.has(witness.name) { "slip" } else { "-" })
   }
+}
+
+// A second source saves three of X's changes, and it has this many more that match nothing.
+pub fn with_own_changes(count: Size) -> List<Witness> {
+  var copies = with_two_lines([mixed_x])
+  add_slips(edit copies, ["X"], count)
+  copies
+}
+
+// The copies of each mixture that's found.
+pub fn flagged(copies: [Witness], options: Options = from_o) -> List<List<Text>> {
+  reconstruct(copies, options).mixtures.map(mixture => copy mixture.copies)
 }

@@ -3,12 +3,8 @@ import stemma { Mixture, Options, Source, Witness, reconstruct }
 import ../core/families { Scribes, blend, grow_family }
 import ../core/samples { noise, witnesses }
 import ./drawn { damaged_family, solve }
-import ./examples { add_slips, from_o, mixed_x, with_two_lines }
+import ./examples { add_slips, flagged, from_o, mixed_x, with_own_changes, with_two_lines }
 import ./lookups { mixture_lines }
-
-fn flagged(copies: [Witness], options: Options = from_o) -> List<List<Text>> {
-  reconstruct(copies, options).mixtures.map(mixture => copy mixture.copies)
-}
 
 test "a copy that takes changes from two lines is flagged, with its sources" {
   expect reconstruct(with_two_lines([mixed_x]), from_o).mixtures == [
@@ -78,13 +74,6 @@ test "a mixture that saves less than the minimum is left as conflicts" {
   expect found.conflicts.map(it => (it.place, it.extra_changes)) == [(7, 1), (8, 1), (9, 1)]
 }
 
-// A second source saves three of X's changes, and it has this many more that match nothing.
-fn with_own_changes(count: Size) -> List<Witness> {
-  var copies = with_two_lines([mixed_x])
-  add_slips(edit copies, ["X"], count)
-  copies
-}
-
 test "a rival needn't save a fifth of its changes" {
   found = reconstruct(with_own_changes(each(12, 13)), Options { ..from_o, seed: each(0..20) })
   expect mixture_lines(found) == [
@@ -105,86 +94,6 @@ test "to be flagged, a copy has to save a fifth of its changes" {
 test "gaps are no evidence of mixing" {
   expect flagged(with_two_lines(["X aaaa---???--------"])) == []
   expect flagged(with_two_lines(["X aaaa---???--------", "B3 -------???bbbb---z"])) == []
-}
-
-// The different answers that the search's seeds give, since each puts a loose copy somewhere else.
-fn mixtures_by_any_seed(copies: [Witness]) -> List<List<Mixture>> {
-  var answers = List<List<Mixture>>()
-  for seed in 0..60 {
-    answers.push_unique(reconstruct(copies, Options { ..from_o, seed }).mixtures)
-  }
-
-  answers
-}
-
-test "a fragment that fits one source alone is neither flagged nor a rival" {
-  copies = with_two_lines(["X aaaa---bbb-------z"])
-  fragment = witnesses([each("blank ??????????????????", "scrap ????????????????-?")])
-  expect mixtures_by_any_seed(copies + fragment) == mixtures_by_any_seed(copies)
-}
-
-test "a fragment of one source isn't named for having some of the evidence" {
-  copies = with_two_lines(["X aaaa---bbb-------z", "scrap ???????bb?????????"])
-  named = mixtures_by_any_seed(copies).map(found => found.flat_map(it => [it.copies] + it.rivals))
-  expect named == [[["X"], ["A", "A2"], ["B", "B2"]]]
-}
-
-test "fragments of the sources don't hide a mixed copy by standing between them" {
-  copies = with_two_lines([
-    mixed_x,
-    "of_A a???????-?????????",
-    "of_B ???????b??????????",
-    "of_O ?-???????-????????",
-  ])
-
-  expect flagged(copies, Options { ..from_o, seed: each(0..60) }) == [["X"]]
-}
-
-test "a blank copy doesn't get a copy with too many changes of its own flagged" {
-  copies = with_own_changes(13)
-  blank = Witness { name: "blank", wording: List<Text?>.filled(31, none) }
-  for mixtures in mixtures_by_any_seed(copies) + mixtures_by_any_seed(copies + [blank]) {
-    expect not mixtures.any(mixture => mixture.copies.has("X"))
-  }
-}
-
-test "blank copies don't make a coincidence look like a mixture" {
-  unrelated = witnesses([
-    "O 1111?0010?1000?1?1?11000",
-    "P 1001101?0000?0111?010010",
-    "Q 0001??1001001101?1100?1?",
-    "R 0100110001111001?010011?",
-    "S ??1?110101?11?1010?00101",
-  ])
-
-  blanks = ["x", "y", "z"].map(name => Witness { name, wording: List<Text?>.filled(24, none) })
-  expect flagged(unrelated) == []
-  expect flagged(unrelated + blanks) == []
-}
-
-test "a fragment of one source doesn't fill a mixed group's gap with evidence" {
-  copies =
-    with_two_lines(["X ?aaaa--bbb------m-", "Y ?aaaa--bbb------my", "scrap aa????????????????"])
-  groups = mixtures_by_any_seed(copies).flat_map(it => copy it).filter(it => it.copies.has("X"))
-  expect not groups.is_empty()
-  for mixture in groups {
-    expect mixture.copies == ["X", "Y"] and mixture.sources[0].places == [1, 2, 3, 4]
-  }
-}
-
-test "a fragment's wording isn't cited where the mixed copy has a slip of its own" {
-  copies = with_two_lines(["X aaaaz--bbb--------", "scrap ????a?????????????"])
-  for mixtures in mixtures_by_any_seed(copies) {
-    expect mixtures.map(it => copy it.copies) == [["X"]]
-    expect mixtures[0].sources[0] == Source { nearest_copy: "A", places: [0, 1, 2, 3] }
-  }
-}
-
-test "a fragment is named with a mixed group if it shares a slip with one of them" {
-  copies =
-    with_two_lines(["X aaaa---bbb------m-", "Y aaaa---bbb------my", "scrap ?????????????????y"])
-  [mixture] = reconstruct(copies, from_o).mixtures else panic("there's one")
-  expect ([mixture.copies] + mixture.rivals).has(["X", "Y", "scrap"])
 }
 
 test "the original is never flagged" {
@@ -231,18 +140,6 @@ test "the clearest mixture and its main source come first, and no copy is flagge
   expect mixtures.all(it => it.sources[0].places.size >= it.sources[1].places.size)
   names = mixtures.flat_map(it => copy it.copies)
   expect Set.of(names).size == names.size
-}
-
-test "among fragments, all the evidence is still wording that a flagged copy has" (seed: u32) {
-  run = solve(seed, damaged_family(seed, 12, 100), attempts: 1)
-  for mixture in run.found.mixtures {
-    members = run.witnesses.filter(witness => mixture.copies.has(witness.name))
-    for source in mixture.sources {
-      expect source.places.size >= mixture.changes_saved >= 3
-      expect source.places.all(place => members.any(it => it.wording[place] is not none))
-      expect source.inferred.size < source.places.size
-    }
-  }
 }
 
 // Twenty copies with gaps and coinciding slips, and some blends of two that differ well.
