@@ -13,6 +13,7 @@ import ./core/fewest {
 }
 import ./core/mixing { find_mixtures, is_alike, is_fair }
 import ./core/packed { pack }
+import ./core/problem
 import ./core/search { search }
 import ./core/shape { Shape }
 import ./core/shorten { ShortForms, short_forms }
@@ -24,7 +25,7 @@ import ./core/weighting { Weighting, can_weigh, weigh, weight_at }
 pub type Witness = collation.Witness
 
 // Why `reconstruct` refused its input.
-pub type Problem = collation.Problem
+pub type Problem = problem.Problem
 
 // A copy that seems to mix two sources, and one of those sources.
 pub type Mixture = mixing.Mixture

@@ -26,12 +26,4 @@ test "copies that can't be lined up are refused" {
   expect collate([]) fails :no_copies
   expect collate([a, a]) fails :repeated_name("a")
   expect collate([a, Witness { name: "b", wording: ["x"] }]) fails :not_aligned("b", 1, 2)
-  expect "{Problem.not_aligned("b", 1, 2)}" == "b has 1 place, but the first copy has 2"
-}
-
-test "each refusal says what's wrong" {
-  expect "{Problem.no_copies}" == "there are no copies"
-  expect "{Problem.repeated_name("a")}" == "more than one copy is named a"
-  expect "{Problem.no_such_copy("a")}" == "there's no copy named a"
-  expect "{Problem.only_gaps("a")}" == "a has only gaps, so it can't show where the root is"
 }

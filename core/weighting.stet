@@ -1,5 +1,8 @@
 // Checks the caller's weights, which say how much a change at each place counts.
-import ./collation { Collation, Place, Problem, max_weight }
+import ./collation { Collation, Place }
+import ./problem { Problem }
+
+pub const max_weight = 1000
 
 pub data Weighting {
   // One for each place.
