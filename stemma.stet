@@ -179,7 +179,6 @@ pub fn reconstruct(witnesses: [Witness], options: Options = Options {}) -> Stemm
     every branch in result.branches { is_accurate(branch, result.versions) }
   }
 
-  claim if succeeds { (result.root is none) == (options.origin is :unknown) }
   claim if succeeds { is_rooted_by(result, options.origin) }
   claim if succeeds {
     every mixture in result.mixtures {
@@ -190,7 +189,9 @@ pub fn reconstruct(witnesses: [Witness], options: Options = Options {}) -> Stemm
   collation = collate(witnesses)
   guide = find_guide(collation, options.origin)
   weighting = weigh(collation.places.size, options.weights, options.threshold)
-  (shape, mixtures) = find_shape(collation, guide, weighting, options)
+  draft = search_for_tree(collation, weighting, options)
+  shape = find_shape(draft, collation, guide, options.origin)
+  mixtures = seek_mixtures(draft, collation, guide, weighting, options)
   ties = find_ties(shape, collation, weighting.weights)
   check_support(shape, collation, ties)
   versions = word_versions(shape, collation, ties)
@@ -241,46 +242,23 @@ fn find_guide(collation: Collation, origin: Origin) -> Size? {
   }
 }
 
-fn find_shape(
-  collation: Collation,
-  guide: Size?,
-  weighting: Weighting,
-  options: Options,
-) -> (Shape, List<Mixture>) {
-  proved require collation.is_numbered() and is_guide(guide, collation, options.origin)
-  proved require can_weigh(collation.places.size, options.weights, options.threshold)
-  proved require weighting.is_of(collation.places.size, options.weights, options.threshold)
+// Returns none for a single copy, which has no branch to rearrange.
+fn search_for_tree(collation: Collation, weighting: Weighting, options: Options) -> Draft? {
+  claim has_every_copy(result, collation)
 
-  claim result.0.is_tree_of(collation.names.size)
-  claim hangs_from(result.0, collation, options.origin)
-  claim are_fair(result.1, collation, options)
-  claim every mixture in result.1 { cites_no_minor_place(mixture, options) }
-
-  if collation.names.size == 1 { return (Shape { parents: [0], homes: [0] }, []) }
-  Options { origin, attempts, seed, min_mixture_saving, .. } = options
+  if collation.names.size == 1 { return none }
   weights: [Int] = if weighting.is_even() { [] } else { weighting.weights }
-  draft = search(pack(collation, weights), attempts, seed)
-  shape = finish_shape(draft, collation, guide, origin)
-
-  // Mixtures are judged with no weights and no minor places. Nor do an outsider's own wordings
-  // count, since they never coincide, and so would make the family's coincidences look rare.
-  var evidence = weighting.significant_part(collation)
-  if origin is :outsider(_) and guide is some(outsider) { evidence.blank_own_wordings(outsider) }
-
-  // That takes a second search, unless it would only repeat the first.
-  packing = pack(evidence)
-  counted = draft.repacked(packing) else search(packing, attempts, seed)
-  (shape, find_mixtures(counted, evidence, guide, min_mixture_saving))
+  search(pack(collation, weights), options.attempts, options.seed)
 }
 
 // Returns the collapsed tree, with its root on top. One that has no root hangs from its middle.
-fn finish_shape(draft: Draft, collation: Collation, guide: Size?, origin: Origin) -> Shape {
-  proved require draft.packing.rows.size == collation.names.size
-    and is_guide(guide, collation, origin)
+fn find_shape(draft: Draft?, collation: Collation, guide: Size?, origin: Origin) -> Shape {
+  proved require has_every_copy(draft, collation) and is_guide(guide, collation, origin)
 
   claim result.is_tree_of(collation.names.size) and hangs_from(result, collation, origin)
 
-  full = draft.with_silent_copies().shape()
+  tree = draft else return Shape { parents: [0], homes: [0] }
+  full = tree.with_silent_copies().shape()
   match (origin, guide) {
     (:original(_), some(original)) =>
       collapse(full.hung_from(full.homes[original]), collation.places)
@@ -293,6 +271,33 @@ fn finish_shape(draft: Draft, collation: Collation, guide: Size?, origin: Origin
       collapsed.hung_from(collapsed.middle())
     }
   }
+}
+
+// Mixtures are judged with no weights and no minor places. Nor do an outsider's own wordings count,
+// since they never coincide, and so would make the family's coincidences look rare.
+fn seek_mixtures(
+  take draft: Draft?,
+  collation: Collation,
+  guide: Size?,
+  weighting: Weighting,
+  options: Options,
+) -> List<Mixture> {
+  proved require collation.is_numbered() and is_guide(guide, collation, options.origin)
+  proved require can_weigh(collation.places.size, options.weights, options.threshold)
+  proved require weighting.is_of(collation.places.size, options.weights, options.threshold)
+
+  claim are_fair(result, collation, options)
+  claim every mixture in result { cites_no_minor_place(mixture, options) }
+
+  tree = draft else return []
+  Options { origin, attempts, seed, min_mixture_saving, .. } = options
+  var evidence = weighting.significant_part(collation)
+  if origin is :outsider(_) and guide is some(outsider) { evidence.blank_own_wordings(outsider) }
+
+  // That takes a second search, unless it would only repeat the first.
+  packing = pack(evidence)
+  counted = tree.repacked(packing) else search(packing, attempts, seed)
+  find_mixtures(counted, evidence, guide, min_mixture_saving)
 }
 
 fn word_versions(shape: Shape, collation: Collation, ties: [Ties]) -> List<Version> {

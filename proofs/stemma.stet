@@ -571,6 +571,11 @@ spec fn is_guide(guide: Size?, collation: Collation, origin: Origin) -> Bool {
   }
 }
 
+// Says that the search's tree has a row for each copy, or that there's just one copy.
+spec fn has_every_copy(draft: Draft?, collation: Collation) -> Bool {
+  collation.names.size == if draft is some(tree) { tree.packing.rows.size } else { 1 }
+}
+
 spec fn hangs_from(shape: Shape, collation: Collation, origin: Origin) -> Bool {
   match origin {
     :unknown => true
