@@ -9,6 +9,25 @@ pub data Place {
   wordings: List<Text>,
   // For each copy, a position in `wordings`, or none for a gap.
   readings: List<Size?>,
+  // A wording is shared if several copies have it, and is a copy's own if no other does. The shared
+  // ones are the commonest, so they're the first this many of `wordings`.
+  shared_count: Size,
+}
+
+// Returns a copy's reading if another copy has the same, or none for a gap or its own wording.
+pub fn Place.shared_reading(self, witness: Size) -> Size? {
+  wording = try @readings[witness]
+  if wording < @shared_count { wording } else { none }
+}
+
+pub fn Place.has_own_wording(self, witness: Size) -> Bool {
+  @readings[witness] is not none and @shared_reading(witness) is none
+}
+
+// Says whether a copy is taken to have changed this place by itself. That's so of an own wording,
+// unless no two copies agree and it's the first in text order: some wording had to be there first.
+pub fn Place.has_own_change(self, witness: Size) -> Bool {
+  @has_own_wording(witness) and @readings[witness] != 0
 }
 
 // The copies are numbered in the order of their names, so that no tie depends on the order in which
@@ -37,6 +56,19 @@ pub spec fn Place.is_numbered(self, copies: Int) -> Bool {
       if reading is some(number) { number < @wordings.size }
     })
     and (@wordings.is_empty() or any reading in @readings { reading is not none })
+    and @shared_count <= @wordings.size
+    and @knows_shared()
+}
+
+// Says that a copy's wording is among the first `shared_count` just if another copy has it too.
+spec fn Place.knows_shared(self) -> Bool {
+  opaque
+
+  every i, reading in @readings {
+    if reading is some(number) {
+      (number < @shared_count) == any j in 0..@readings.size { j != i and @agree(i, j) }
+    }
+  }
 }
 
 pub spec fn Collation.is_numbered(self) -> Bool {
@@ -165,14 +197,17 @@ fn Place.blank_own_wording(edit self, witness: Size) {
 
   claim @is_numbered((old @readings).size) and @lacks_only_own(old self, witness)
 
-  own = @readings[witness] else return
-  for other, reading in @readings {
-    if other != witness and reading == own { return }
-  }
-
+  if not @has_own_wording(witness) { return }
   var column = @readings.map(reading => reading.map(number => copy @wordings[number]))
   column[witness] = none
   self = number_wordings(column)
+}
+
+// Says that a text is in the first `end` items twice or more.
+spec fn is_repeated(text: Text, column: [Text?], end: Int) -> Bool {
+  end <= column.size and any i in 0..end {
+    column[i] == text and any j in 0..i { column[j] == text }
+  }
 }
 
 fn number_wordings(column: [Text?]) -> Place {
@@ -180,15 +215,29 @@ fn number_wordings(column: [Text?]) -> Place {
   claim every number in 0..column.size { result.reads(number, column[number]) }
 
   var counts = Map<Text, Int>()
-  for reading in column {
-    invariant every text, _ in counts { column.has(text) }
+  for end, reading in column {
+    invariant every text, count in counts {
+      count >= 1 and any i in 0..end { column[i] == text }
+    }
+
+    invariant every i in 0..end {
+      if column[i] is some(text) { counts.has(text) }
+    }
+
+    invariant every text, count in counts { (count >= 2) == is_repeated(text, column, end) }
 
     if reading is some(text) { counts.increment(text) }
   }
 
-  wordings = counts.entry_list().sorted_by(it => (-it.value, it.key[..])).map(it => copy it.key)
+  ranked = counts.entry_list().sorted_by(it => (-it.value, it.key[..]))
+  wordings = ranked.map(it => copy it.key)
+  shared_count = ranked.find_where(it => it.value < 2) else ranked.size
   prove wordings.all_distinct(text => text)
   prove every text in wordings { column.has(text) }
+  prove every number, entry in ranked { (number < shared_count) == (entry.value >= 2) }
+  prove every number, text in wordings {
+    (number < shared_count) == is_repeated(text, column, column.size)
+  }
 
   var numbers = Map<Text, Size>()
   for number, text in wordings {
@@ -199,5 +248,5 @@ fn number_wordings(column: [Text?]) -> Place {
 
   readings =
     column.map(reading => reading.map(text => numbers.get(text) else panic("it was counted")))
-  Place { wordings, readings }
+  Place { wordings, readings, shared_count }
 }

@@ -61,7 +61,7 @@ pub fn Draft.with_silent_copies(self) -> Draft {
 pub fn Draft.repacked(self, packing: Packing) -> Draft? {
   claim if result is some(draft) { identical(draft.packing, packing) }
 
-  if Packing { ..packing, own_wordings: @packing.own_wordings } != @packing { return none }
+  if Packing { ..packing, own_changes: @packing.own_changes } != @packing { return none }
   Draft { ..self, packing }
 }
 
@@ -215,8 +215,8 @@ pub fn Draft.pieces_among(self, piece: End, copies: Set<Size>) -> Set<End> {
 }
 
 // The changes on an end's branch that weren't packed.
-pub fn Draft.own_wordings(self, end: End) -> Size {
-  if @is_tip(end) { @packing.own_wordings[end] } else { 0 }
+pub fn Draft.own_changes(self, end: End) -> Size {
+  if @is_tip(end) { @packing.own_changes[end] } else { 0 }
 }
 
 // The tree has to have all the copies.

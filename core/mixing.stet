@@ -267,7 +267,7 @@ fn find_suspects(
       trial = try_two_sources(edit draft, piece, wordings, min_saving) else continue
     }
 
-    unexplained = trial.left() + if copies is [lone] { draft.own_wordings(lone) } else { 0 }
+    unexplained = trial.left() + if copies is [lone] { draft.own_changes(lone) } else { 0 }
     if copies.size <= max_copies {
       suspects.push(Suspect { trial, copies, strays, unexplained })
     }
@@ -300,8 +300,8 @@ fn try_two_sources(edit draft: Draft, piece: End, wordings: Row, min_saving: Int
   }
 
   if cost - left < min_saving { return none }
-  for i, end in ends { lengths[i] += draft.own_wordings(end) }
-  lengths[0] += draft.own_wordings(draft.present_site(piece).1)
+  for i, end in ends { lengths[i] += draft.own_changes(end) }
+  lengths[0] += draft.own_changes(draft.present_site(piece).1)
   Trial {
     piece,
     saved: cost - left,
@@ -354,7 +354,7 @@ fn with_gaps_at(
   collation: Collation,
 ) -> List<Size> {
   copies.filter(witness => {
-    bits.all(bit => collation.places[packing.places[bit]].readings[witness] is none)
+    bits.all(bit => packing.place(bit, collation).readings[witness] is none)
   })
 }
 
@@ -371,9 +371,8 @@ fn linked_by_slips(
 ) -> List<Set<Size>> {
   var sets = List<Sharers>()
   for witness in copies {
-    slips = packed.members(packing.clashes(packing.rows[witness], source)).map(bit => {
-      (bit, collation.places[packing.places[bit]].readings[witness])
-    })
+    slips = packed.members(packing.clashes(packing.rows[witness], source))
+      .map(bit => { (bit, packing.place(bit, collation).readings[witness]) })
 
     var joined = Sharers { copies: Set.of([witness]), slips: Set.of(slips) }
     while sets.find_where(other => slips.any(slip => other.slips.has(slip))) is some(at) {
@@ -411,14 +410,13 @@ fn measure_background(draft: Draft, collation: Collation) -> Background {
   packing = draft.packing
   changes = draft.changes_by_place()
   tallies = List.filled_by(changes.size, bit => {
-    readings = collation.places[packing.places[bit]].readings
-    wordings =
-      Set.of(copies.filter_map(witness => readings[witness]).filter(it => it < packing.shared[bit]))
+    place = packing.place(bit, collation)
+    wordings = Set.of(copies.filter_map(witness => place.shared_reading(witness)))
     (changes[bit], changes[bit] - max(wordings.size - 1, 0))
   })
 
-  own_wordings = copies.sum(witness => packing.own_wordings[witness])
-  Background { copies: copies.size, changes: changes.sum() + own_wordings, tallies }
+  own_changes = copies.sum(witness => packing.own_changes[witness])
+  Background { copies: copies.size, changes: changes.sum() + own_changes, tallies }
 }
 
 // Estimates the chance that two changes match. The suspect's own evidence is left out, since it
@@ -521,35 +519,30 @@ fn describe_source(
   others = draft.copies().filter(witness => not suspect.copies.has(witness)).sorted()
   wordings = draft.side_without(suspect.trial.piece, suspect.strays) else panic("it has copies")
 
-  // A gap clashes with nothing, and nor does a wording that's packed as one.
+  // A gap clashes with nothing, and nor does a copy's own wording, which is packed as one.
   is_worded = List.filled_by(packing.places.size, bit => {
-    suspect.copies.any(member => has_packed_wording(member, bit, packing, collation))
+    suspect.copies.any(member => packing.place(bit, collation).shared_reading(member) is not none)
   })
 
   nearest = others.min_by(witness => {
     clashes = packing.clashes(packing.rows[witness], wordings)
     agrees = List.filled_by(packing.places.size, bit => {
       is_worded[bit]
-        and has_packed_wording(witness, bit, packing, collation)
+        and packing.place(bit, collation).shared_reading(witness) is not none
         and not packed.has(clashes, bit)
     })
 
-    (-evidence.count(bit => agrees[bit]), -agrees.count(it => it), packing.own_wordings[witness])
+    (-evidence.count(bit => agrees[bit]), -agrees.count(it => it), packing.own_changes[witness])
   }) else panic("the sources are among the other copies")
 
   places = evidence.map(bit => packing.places[bit]).sorted()
-  inferred = places.filter(at => not is_shared(collation.places[at], nearest, suspect.copies))
+  inferred = places.filter(at => not agrees_with_any(collation.places[at], nearest, suspect.copies))
   Source { nearest_copy: collation.names[nearest], places, inferred }
-}
-
-fn has_packed_wording(witness: Size, bit: Size, packing: Packing, collation: Collation) -> Bool {
-  reading = collation.places[packing.places[bit]].readings[witness]
-  reading is some(wording) and wording < packing.shared[bit]
 }
 
 // This goes by the copies' own readings. A group's packed wording is its ancestor's, which may
 // leave out what only some of its members have.
-fn is_shared(place: Place, witness: Size, group: [Size]) -> Bool {
+fn agrees_with_any(place: Place, witness: Size, group: [Size]) -> Bool {
   wording = place.readings[witness] else return false
   group.any(member => place.readings[member] == wording)
 }

@@ -20,8 +20,6 @@ const all_bits: Bits = [0xffff_ffff_ffff_ffff; 4]
 pub data Packing {
   // The place that each bit stands for.
   places: List<Size>,
-  // How many shared wordings each of those has.
-  shared: List<Size>,
   // How many wordings each block has room for.
   widths: List<Size>,
   // How much more than 1 each place weighs, with a mask for each binary digit, highest first. So
@@ -29,8 +27,8 @@ pub data Packing {
   extra_weight: List<Mask>,
   // A row for each copy. A gap allows every wording, so it neither costs nor saves a change.
   rows: List<Row>,
-  // For each copy, the number of variations that no other copy has.
-  own_wordings: List<Size>,
+  // For each copy, the number of places at which it `has_own_change`. The rows leave those out.
+  own_changes: List<Size>,
   // The copies that have gaps wherever the others differ.
   silent: Set<Size>,
 }
@@ -44,7 +42,7 @@ pub spec fn Packing.is_from(self, collation: Collation) -> Bool {
 pub fn pack(collation: Collation, weights: [Int] = []) -> Packing {
   claim result.rows.size == collation.names.size and result.is_from(collation)
 
-  shared = collation.places.map(place => count_shared(place))
+  shared = collation.places.map(place => place.shared_count)
 
   // A block is as wide as its widest place, so places of like width go together.
   places = List<Size>
@@ -58,8 +56,7 @@ pub fn pack(collation: Collation, weights: [Int] = []) -> Packing {
     for witness in 0..rows.size {
       var sets = List.filled(width, all_bits)
       for bit, at in block {
-        reading = collation.places[at].readings[witness] else continue
-        if reading >= shared[at] { continue }
+        reading = collation.places[at].shared_reading(witness) else continue
         for wording in 0..width {
           if wording != reading { sets[wording][bit / 64] &= ~(u64(1) << (bit % 64)) }
         }
@@ -69,15 +66,14 @@ pub fn pack(collation: Collation, weights: [Int] = []) -> Packing {
     }
   }
 
-  var own_wordings = List<Size>.filled(rows.size, 0)
-  for at, place in collation.places {
-    for witness, reading in place.readings {
-      if reading is some(wording) and wording >= max(shared[at], 1) { own_wordings[witness] += 1 }
+  var own_changes = List<Size>.filled(rows.size, 0)
+  for place in collation.places {
+    for witness in 0..rows.size {
+      if place.has_own_change(witness) { own_changes[witness] += 1 }
     }
   }
 
   Packing {
-    shared: places.map(at => shared[at]),
     extra_weight: if weights.is_empty() {
       []
     } else {
@@ -86,7 +82,7 @@ pub fn pack(collation: Collation, weights: [Int] = []) -> Packing {
     places,
     widths,
     rows,
-    own_wordings,
+    own_changes,
     silent: collation.silent_copies(),
   }
 }
@@ -107,16 +103,11 @@ fn digit_masks(numbers: [Int]) -> List<Mask> {
   masks.reversed()
 }
 
-// Counts the wordings that several copies have. Being the commonest, they have the lowest numbers.
-pub fn count_shared(place: Place) -> Size {
-  claim result <= place.wordings.size
+// The place of the collation that a bit stands for.
+pub fn Packing.place(self, bit: Size, collation: Collation) -> read Place {
+  from collation
 
-  var counts = List.filled(place.wordings.size, 0)
-  for reading in place.readings {
-    if reading is some(wording) { counts[wording] += 1 }
-  }
-
-  counts.count(count => count >= 2)
+  collation.places[@places[bit]]
 }
 
 // Fitch's step: the cheapest wordings for a fork are those that both its sides allow, or if there

@@ -1,7 +1,6 @@
 // Finds what the evidence leaves open, where other answers need just as few changes.
 import ./collation { Collation, Place }
 import ./costs { Costs }
-import ./packed { count_shared }
 import ./shape { Shape }
 
 // What's open and what's settled at one node.
@@ -19,8 +18,8 @@ pub data Ties {
 type Footing {
   // Where it meets the others.
   node: Size,
-  // The places that aren't counted, since they'd cost the same anywhere.
-  own_wordings: Set<Size> = Set(),
+  // If it's alone at a tip, its own wordings aren't counted, since they'd cost the same anywhere.
+  is_lone: Bool = false,
   // What the rest cost where it is now.
   allowance: Int = 0,
   // The copy sways the cheapest wordings near it. So for some nodes, this has how much more its
@@ -82,19 +81,14 @@ fn find_footings(
   weights: [Int],
 ) -> List<Footing> {
   neighbors = shape.neighbors()
-  shared = places.map(place => count_shared(place))
   var footings = List.filled_by(shape.homes.size, it => Footing { node: shape.joining_point(it) })
   visit_nodes(shape, edit costs, (focused, node) => {
     for witness, tip in shape.homes {
       edit footing = footings[witness]
       if node != footing.node or node == tip { continue }
+      footing.is_lone = true
       for at, place in places {
-        wording = place.readings[witness] else continue
-        if wording >= shared[at] {
-          footing.own_wordings.add(at)
-          continue
-        }
-
+        wording = place.shared_reading(witness) else continue
         if not focused.is_cheapest(node, at, wording) { footing.allowance += weights[at] }
         focused.each_swayed(node, tip, at, neighbors, (other, before, after) => {
           more = Int(after[wording] > 0) - Int(before[wording] > 0)
@@ -122,10 +116,8 @@ fn fits(
   var left = footing.allowance - (footing.corrections.get(focus) else 0)
   for at, place in places {
     wording = place.readings[witness] else continue
-    if not costs.is_cheapest(focus, at, wording) and not footing.own_wordings.has(at) {
-      left -= weights[at]
-    }
-
+    if footing.is_lone and place.has_own_wording(witness) { continue }
+    if not costs.is_cheapest(focus, at, wording) { left -= weights[at] }
     if left < 0 { return false }
   }
 

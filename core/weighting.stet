@@ -63,7 +63,12 @@ pub fn Weighting.significant_part(self, collation: Collation) -> Collation {
     }
   }
 
-  blank = Place { wordings: [], readings: List<Size?>.filled(collation.names.size, none) }
+  blank = Place {
+    wordings: [],
+    readings: List<Size?>.filled(collation.names.size, none),
+    shared_count: 0,
+  }
+
   places = List.filled_by(collation.places.size, at => {
     if @is_minor(at) { copy blank } else { copy collation.places[at] }
   })
