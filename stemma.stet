@@ -7,10 +7,12 @@ part promises, report, proofs/stemma
 
 import ./core/collapse { collapse }
 import ./core/collation { Collation, Place, can_guide, can_line_up, collate }
+import ./core/costs { Costs }
 import ./core/draft { Draft }
 import ./core/fewest {
   cheapest_wordings, find_forced, is_allowed, is_cheapest, is_tree, must_change,
 }
+import ./core/loose { find_other_fits }
 import ./core/mixing { find_mixtures, is_alike, is_fair }
 import ./core/packed { pack }
 import ./core/problem
@@ -192,7 +194,9 @@ pub fn reconstruct(witnesses: [Witness], options: Options = Options {}) -> Stemm
   draft = search_for_tree(collation, weighting, options)
   shape = find_shape(draft, collation, guide, options.origin)
   mixtures = seek_mixtures(draft, collation, guide, weighting, options)
-  ties = find_ties(shape, collation, weighting.weights)
+  var costs = Costs(shape, collation.places)
+  ties = find_ties(shape, collation.places, edit costs)
+  loose = find_loose(shape, collation, weighting, costs)
   check_support(shape, collation, ties)
   versions = word_versions(shape, collation, ties)
   branches = list_branches(shape, versions, ties, weighting)
@@ -203,7 +207,7 @@ pub fn reconstruct(witnesses: [Witness], options: Options = Options {}) -> Stemm
     root,
     conflicts,
     mixtures,
-    loose: find_loose(collation, ties),
+    loose,
     change_count: branches.sum(branch => branch.changes.size),
     cost: total_cost(branches, weighting),
     is_weighed: not options.weights.is_empty(),
@@ -489,11 +493,24 @@ fn find_conflicts(
   conflicts
 }
 
-fn find_loose(collation: Collation, ties: [Ties]) -> List<Loose> {
-  var copies = collation.names.map(name => Loose { name, also_fits: [] })
-  for node in 0..ties.size {
-    for witness in ties[node].fitting { copies[witness].also_fits.push(node) }
+// This takes the costs, which can be large, so that they're freed before the versions are worded.
+fn find_loose(
+  shape: Shape,
+  collation: Collation,
+  weighting: Weighting,
+  take costs: Costs,
+) -> List<Loose> {
+  var found = List<Loose>()
+  for witness, also_fits in find_other_fits(
+    shape,
+    collation.places,
+    weighting.weights,
+    edit costs,
+  ) {
+    if not also_fits.is_empty() {
+      found.push(Loose { name: collation.names[witness], also_fits })
+    }
   }
 
-  copies.filter(it => not it.also_fits.is_empty())
+  found
 }

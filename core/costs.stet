@@ -55,6 +55,21 @@ pub fn Costs.move_focus(edit self, focus: Size, neighbor: Size) {
   @count_in(neighbor, focus, 1)
 }
 
+// Makes each node the focus in turn. The focus starts and ends at node 0.
+pub fn Costs.each_focus(edit self, shape: Shape, visit: fn(Costs, Size)) {
+  visit(self, 0)
+  for node in 1..shape.parents.size {
+    @move_focus(shape.parents[node], node)
+    visit(self, node)
+
+    var focus: Size = node
+    while focus != (shape.parents.get(node + 1) else 0) {
+      @move_focus(focus, shape.parents[focus])
+      focus = shape.parents[focus]
+    }
+  }
+}
+
 // Makes the neighbor part of the focus, by collapsing the branch between them.
 pub fn Costs.absorb(edit self, focus: Size, neighbor: Size) {
   @count_in(focus, neighbor, -1)
@@ -96,7 +111,7 @@ pub fn Costs.each_swayed(
 ) {
   (whole, own) = (@at_place(focus, at), @at_place(tip, at))
   var waiting: List<(Size, Size, List<Int>, List<Int>)> = [
-    (tip, focus, margins(whole, own, 0), margins(whole, own, -1)),
+    (tip, focus, margins(whole), margins(counted_in(whole, own, -1))),
   ]
   while waiting.pop() is some((from, node, before, after)) {
     if before == after { continue }
@@ -111,17 +126,21 @@ pub fn Costs.each_swayed(
 
 // Does what `move_focus` does, for one place. Returns the neighbor's margins.
 fn passed_on(whole: [Int], beyond: [Int]) -> List<Int> {
-  margins(beyond, margins(whole, beyond, -1), 1)
+  margins(counted_in(beyond, counted_in(whole, beyond, -1), 1))
 }
 
-// How much more than the cheapest each wording costs, once another side is counted in, or with a
-// sign of -1, out. A neighbor's side only shifts a cost by 1, so every margin from 2 up acts as 2.
-fn margins(costs: [Int], beyond: [Int], sign: Int) -> List<Int> {
-  least_beyond = beyond.min() else return []
-  var totals = List.filled_by(costs.size, i => costs[i] + sign * Int(beyond[i] > least_beyond))
-  least = totals.min() else return []
-  for edit total in totals { total = min(total - least, 2) }
-  totals
+// Does what `count_in` does, for one place. Returns the new costs.
+fn counted_in(costs: [Int], beyond: [Int], sign: Int) -> List<Int> {
+  least = beyond.min() else return []
+  List.filled_by(costs.size, i => costs[i] + sign * Int(beyond[i] > least))
+}
+
+// How much more than the cheapest each wording costs. A neighbor's side only shifts a cost by 1, so
+// every margin from 2 up acts as 2.
+fn margins(take costs: List<Int>) -> List<Int> {
+  least = costs.min() else return []
+  for edit cost in costs { cost = min(cost - least, 2) }
+  costs
 }
 
 fn Costs.at_place(self, node: Size, at: Size) -> [Int] { @rows[node][@starts[at]..@starts[at + 1]] }
