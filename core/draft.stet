@@ -98,23 +98,6 @@ pub fn Draft.remove(edit self, piece: End) {
   @refresh()
 }
 
-// Moves a copy beside the first of some others that it agrees with, and can join at no cost, if
-// there is one.
-pub fn Draft.move_beside_any(edit self, witness: Size, others: [Size]) {
-  cost = @present_cost(witness)
-  (left, right) = @present_site(witness)
-  var free = Set.of([left, right])
-  @each_site(witness, (packing, site, near, far) => {
-    if packing.cost_to_attach(packing.rows[witness], near, far, cost + 1) <= cost { free.add(site) }
-  })
-
-  host = others.first_where(other => {
-    free.has(other) and @packing.count_clashes(@sides[witness], @sides[other]) == 0
-  }) else return
-
-  if host != left and host != right { @move(witness, host) }
-}
-
 // Returns a tree that needs no more changes, in which each of these offshoots is joined to the next
 // wherever that's free, and the piece that each join makes. It's none if they all stay apart.
 pub fn Draft.gathered(self, offshoots: [End]) -> (Draft, List<End>)? {
@@ -152,67 +135,16 @@ pub fn Draft.offshoots(self, piece: End, site: End) -> List<End> {
 pub fn Draft.copies(self) -> List<Size> { @outward_ends().filter(end => @is_tip(end)) }
 
 pub fn Draft.copies_in(self, piece: End) -> List<Size> {
-  @spread([piece]).filter(end => @is_tip(end))
+  @pieces_in(piece).filter(end => @is_tip(end))
 }
+
+// A piece and all those within it. Each comes before its children.
+pub fn Draft.pieces_in(self, piece: End) -> List<End> { @spread([piece]) }
 
 pub fn Draft.side(self, piece: End) -> read Row { @sides[piece] }
 
-// The cheapest wordings that a side would have without some of its copies, or none without all.
-pub fn Draft.side_without(self, piece: End, left_out: Set<Size>) -> Row? {
-  (side, _) = try @thinned(piece, witness => not left_out.has(witness))
-  side
-}
-
-// Says whether some of a piece's copies could leave it together, and join a version that has these
-// wordings, at no more cost.
-pub fn Draft.can_leave_for(self, wordings: Row, piece: End, leaving: Set<Size>) -> Bool {
-  beyond = @sides[@across[piece]]
-  @cost_beside(wordings, piece, witness => leaving.has(witness))
-      + @cost_beside(beyond, piece, witness => not leaving.has(witness))
-    <= @cost_beside(beyond, piece, _ => true)
-}
-
-// What some of a piece's copies would cost, if they hung from a version that has these wordings.
-fn Draft.cost_beside(self, wordings: Row, piece: End, is_kept: fn(Size) -> Bool) -> Int {
-  (side, cost) = @thinned(piece, is_kept) else return 0
-  cost + @packing.cost_of_clashes(side, wordings)
-}
-
-// The cheapest wordings that a side would have with only some of its copies, and what the changes
-// among those would cost. It's none if no copy is kept.
-fn Draft.thinned(self, piece: End, is_kept: fn(Size) -> Bool) -> (Row, Int)? {
-  var sides = Map<End, Row>(), cost = 0
-  for end in reverse @spread([piece]) {
-    if @is_tip(end) {
-      if is_kept(end) { sides[end] = @sides[end] }
-      continue
-    }
-
-    (left, right) = @children(end)
-    kept = [left, right].filter_map(child => sides.swap_remove(child))
-    var side = copy kept.first() else continue
-    if kept is [a, b] {
-      @packing.join(a, b, edit side)
-      cost += @packing.cost_of_clashes(a, b)
-    }
-
-    sides[end] = side
-  }
-
-  (try sides.swap_remove(piece), cost)
-}
-
-// The pieces within this one that have none but these copies.
-pub fn Draft.pieces_among(self, piece: End, copies: Set<Size>) -> Set<End> {
-  var pieces = copy copies
-  for end in reverse @spread([piece]) {
-    if @is_tip(end) { continue }
-    (left, right) = @children(end)
-    if pieces.has(left) and pieces.has(right) { pieces.add(end) }
-  }
-
-  pieces
-}
+// The cheapest wordings for the rest of the tree.
+pub fn Draft.other_side(self, piece: End) -> read Row { @sides[@across[piece]] }
 
 // The changes on an end's branch that weren't packed.
 pub fn Draft.own_changes(self, end: End) -> Size {
@@ -299,7 +231,7 @@ pub fn Draft.wordings_at(edit self, piece: End, site: End) -> Row {
   wordings else panic("it's one of the piece's sites")
 }
 
-fn Draft.move(edit self, piece: End, site: End) {
+pub fn Draft.move(edit self, piece: End, site: End) {
   (left, right) = @present_site(piece)
   @link(left, right)
   @attach(piece, site)
@@ -358,7 +290,7 @@ fn Draft.spread(self, starts: [End]) -> List<End> {
   ends
 }
 
-fn Draft.is_tip(self, end: End) -> Bool { end < @packing.rows.size }
+pub fn Draft.is_tip(self, end: End) -> Bool { end < @packing.rows.size }
 
 fn Draft.node_of(self, end: End) -> Size {
   tips = @packing.rows.size
@@ -372,7 +304,7 @@ fn Draft.others(self, end: End) -> (End, End) {
 }
 
 // The two sides that a fork's end joins.
-fn Draft.children(self, end: End) -> (End, End) {
+pub fn Draft.children(self, end: End) -> (End, End) {
   (a, b) = @others(end)
   (@across[a], @across[b])
 }

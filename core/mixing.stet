@@ -6,7 +6,9 @@
 // flagged, and the search goes on without it.
 import ./collation { Collation, Place }
 import ./draft { Draft, End }
-import ./packed { Mask, Packing, Row, count_common }
+import ./mixing/fragments { settle_fragments, side_without, without_strays }
+import ./mixing/trial { Trial, try_two_sources }
+import ./packed
 
 pub data Source {
   // The surviving copy that's most like this source, leaving out the suspects that came before.
@@ -70,22 +72,6 @@ const max_set_aside = 2
 // That has to leave this many copies, since even random ones look clean once few enough are left.
 const min_background = 8
 
-// A piece of the tree, with the places that don't fit its best single source, and each of its best
-// two.
-type Trial {
-  piece: End,
-  // How many fewer places fit neither of the two.
-  saved: Size,
-  misfits: Mask,
-  sources: [Mask; 2],
-  // An end of each source's branch.
-  source_sites: [End; 2],
-  // The changes on those two sources' branches and between them.
-  span: Size,
-  // The changes on the single source's branch.
-  site_length: Size,
-}
-
 type Suspect {
   trial: Trial,
   copies: List<Size>,
@@ -148,21 +134,6 @@ pub fn find_mixtures(
   }
 
   mixtures.sorted_by(mixture => -mixture.changes_saved)
-}
-
-// A fragment may fit partway along a branch, only because of its gaps. There it would pass for a
-// version between two lines, which a mixed copy could come from. So each fragment is put beside the
-// fullest copy that it agrees with.
-fn settle_fragments(edit draft: Draft, collation: Collation) {
-  gaps = List.filled_by(collation.names.size, witness => {
-    draft.packing.places.count(at => collation.places[at].readings[witness] is none)
-  })
-
-  fullest_first = draft.copies().sorted_by(witness => (gaps[witness], witness))
-  for witness in fullest_first {
-    fuller = fullest_first.filter(other => gaps[other] < gaps[witness])
-    if not fuller.is_empty() { draft.move_beside_any(witness, fuller) }
-  }
 }
 
 // A mixed copy's sources look mixed too, so the true mixture may lie between the best suspect and
@@ -259,14 +230,9 @@ fn find_suspects(
     var copies = draft.copies_in(piece)
     if guide is some(witness) and copies.has(witness) { continue }
 
-    var trial = try_two_sources(edit draft, piece, draft.side(piece), min_saving) else continue
-    strays = find_strays(edit draft, trial, copies, collation)
-    if not strays.is_empty() {
-      copies.retain(witness => not strays.has(witness))
-      wordings = draft.side_without(piece, strays) else continue
-      trial = try_two_sources(edit draft, piece, wordings, min_saving) else continue
-    }
-
+    whole = try_two_sources(edit draft, piece, draft.side(piece), min_saving) else continue
+    (trial, strays) = without_strays(edit draft, whole, copies, min_saving, collation) else continue
+    if not strays.is_empty() { copies.retain(witness => not strays.has(witness)) }
     unexplained = trial.left() + if copies is [lone] { draft.own_changes(lone) } else { 0 }
     if copies.size <= max_copies {
       suspects.push(Suspect { trial, copies, strays, unexplained })
@@ -274,127 +240,6 @@ fn find_suspects(
   }
 
   suspects
-}
-
-// Starts from the best single site for a piece with these wordings, and then replaces each of the
-// two sources in turn for as long as that helps. Returns none if that saves too little.
-fn try_two_sources(edit draft: Draft, piece: End, wordings: Row, min_saving: Int) -> Trial? {
-  claim if result is some(trial) { trial.saved >= min_saving }
-
-  var sites = List<Mask>(), ends = List<End>(), lengths = List<Size>()
-  draft.each_site(piece, (packing, end, near, far) => {
-    sites.push(packing.misfits(wordings, near, far))
-    ends.push(end)
-    lengths.push(packing.count_clashes(near, far))
-  })
-
-  single = sites.find_min_by(site => packed.count(site)) else panic("there's a site")
-  cost = packed.count(sites[single])
-  var first = single, second = single, left = cost
-  if cost < min_saving { return none }
-  loop {
-    best = sites.find_min_by(site => count_common(site, sites[second])) else panic("there's a site")
-    fewer = count_common(sites[best], sites[second])
-    if fewer >= left { break }
-    (first, second, left) = (second, best, fewer)
-  }
-
-  if cost - left < min_saving { return none }
-  for i, end in ends { lengths[i] += draft.own_changes(end) }
-  lengths[0] += draft.own_changes(draft.present_site(piece).1)
-  Trial {
-    piece,
-    saved: cost - left,
-    misfits: sites[single],
-    sources: [sites[first], sites[second]],
-    source_sites: [ends[first], ends[second]],
-    span: [first, second].sum(i => packed.count(sites[i]) - left + lengths[i]),
-    site_length: lengths[single],
-  }
-}
-
-// Finds the copies that have gaps wherever the piece departs from one of its sources, and would fit
-// that source as well as they fit the piece, alone or together. The search leaves such fragments
-// wherever they land.
-fn find_strays(edit draft: Draft, trial: Trial, copies: [Size], collation: Collation) -> Set<Size> {
-  var strays = Set<Size>()
-  for i, misfits in trial.sources {
-    var fragments = with_gaps_at(trial.evidence()[1 - i], copies, draft.packing, collation)
-    if fragments.is_empty() { continue }
-    source = draft.wordings_at(trial.piece, trial.source_sites[i])
-    packing = draft.packing
-
-    // Where the rest have gaps, the fragments' own slips would pass for the piece's departures.
-    rest = draft.side_without(trial.piece, Set.of(fragments)) else panic("some have the evidence")
-    departures =
-      packed.members(packing.clashes(rest, source)).filter(bit => packed.has(misfits, bit))
-    fragments = with_gaps_at(departures, fragments, packing, collation)
-    for part in draft.pieces_among(trial.piece, Set.of(fragments)) {
-      if packing.cost_of_clashes(draft.side(part), source) <= draft.present_cost(part) {
-        strays.extend(draft.copies_in(part))
-      }
-    }
-
-    // Nor need those that share a slip be a piece, since a copy with a gap there can come between.
-    for sharers in linked_by_slips(fragments, source, packing, collation) {
-      if not strays.has_all(sharers) and draft.can_leave_for(source, trial.piece, sharers) {
-        strays.add_all(sharers)
-      }
-    }
-  }
-
-  strays
-}
-
-// Keeps the copies that have a gap at each of these packed places.
-fn with_gaps_at(
-  bits: [Size],
-  copies: [Size],
-  packing: Packing,
-  collation: Collation,
-) -> List<Size> {
-  copies.filter(witness => {
-    bits.all(bit => packing.place(bit, collation).readings[witness] is none)
-  })
-}
-
-// Some copies, and each packed place at which one departs from a source, with its reading there.
-type Sharers { copies: Set<Size>, slips: Set<(Size, Size?)> }
-
-// The sets of two or more of these copies that are linked by wordings which the source doesn't
-// have.
-fn linked_by_slips(
-  copies: [Size],
-  source: Row,
-  packing: Packing,
-  collation: Collation,
-) -> List<Set<Size>> {
-  var sets = List<Sharers>()
-  for witness in copies {
-    slips = packed.members(packing.clashes(packing.rows[witness], source))
-      .map(bit => { (bit, packing.place(bit, collation).readings[witness]) })
-
-    var joined = Sharers { copies: Set.of([witness]), slips: Set.of(slips) }
-    while sets.find_where(other => slips.any(slip => other.slips.has(slip))) is some(at) {
-      other = sets.swap_remove(at)
-      joined.copies.add_all(other.copies)
-      joined.slips.add_all(other.slips)
-    }
-
-    sets.push(joined)
-  }
-
-  sets.filter(it => it.copies.size > 1).map(it => copy it.copies)
-}
-
-// Counts the places that fit neither source.
-fn Trial.left(self) -> Size { count_common(@sources[0], @sources[1]) }
-
-// For each source, the packed places that fit it and not the other.
-fn Trial.evidence(self) -> List<List<Size>> {
-  [0, 1].map(i => {
-    packed.members(@sources[1 - i]).filter(bit => not packed.has(@sources[i], bit))
-  })
 }
 
 // How often changes coincide on the tree as a whole.
@@ -517,7 +362,7 @@ fn describe_source(
 
   packing = draft.packing
   others = draft.copies().filter(witness => not suspect.copies.has(witness)).sorted()
-  wordings = draft.side_without(suspect.trial.piece, suspect.strays) else panic("it has copies")
+  wordings = side_without(draft, suspect.trial.piece, suspect.strays) else panic("it has copies")
 
   // A gap clashes with nothing, and nor does a copy's own wording, which is packed as one.
   is_worded = List.filled_by(packing.places.size, bit => {
