@@ -6,8 +6,9 @@
 // flagged, and the search goes on without it.
 import ./collation { Collation, Place }
 import ./draft { Draft, End }
-import ./mixing/fragments { settle_fragments, side_without, without_strays }
-import ./mixing/trial { Trial, try_two_sources }
+import ./mixing/chance { Background, is_chance, measure_background }
+import ./mixing/fragments { settle_fragments, side_without }
+import ./mixing/suspects { Inquiry, Suspect, find_suspects }
 import ./packed
 
 pub data Source {
@@ -56,10 +57,6 @@ pub spec fn is_fair(mixture: Mixture, collation: Collation, guide: Size?, min_sa
     and every source in mixture.sources { is_true_of(source, mixture.copies, collation) }
 }
 
-// A suspect is flagged if the odds of a coincidence seem to be below this. Those odds are a rough
-// estimate, and the numbers here were chosen on made-up families. tests/mixing.tests measures them.
-const max_chance = 0.05
-
 // A suspect is only flagged if a second source explains a fifth of its changes, but any may be a
 // rival. A copy with very many changes of its own will match any other in a few, and a small family
 // is too little to measure how often.
@@ -72,23 +69,20 @@ const max_set_aside = 2
 // That has to leave this many copies, since even random ones look clean once few enough are left.
 const min_background = 8
 
-type Suspect {
-  trial: Trial,
-  copies: List<Size>,
-  // The piece's other copies, which are only there because of their gaps.
-  strays: Set<Size>,
-  // The changes that it would still need with both sources.
+// Orders the suspects by each field in turn. The lowest is the best.
+type Rank {
+  is_chance: Bool,
+  // This is negative, so that the greatest saving comes first.
+  minus_saved: Int,
+  // Where a copy and its source would save as much, the one that's left with fewer changes of its
+  // own is more likely the mixture.
   unexplained: Size,
+  copies: Size,
+  // A piece without strays comes first, since they may belong with one of its rivals.
+  strays: Size,
 }
 
-type Rank = (Bool, Int, Size, Size, Size)
-
-// What stays the same while suspects are taken off the tree.
-type Inquiry { guide: Size?, min_saving: Int, family_size: Size }
-
-spec fn Inquiry.allows(self, suspect: Suspect) -> Bool {
-  suspect.trial.saved >= @min_saving and every witness in suspect.copies { @guide != witness }
-}
+Rank is Ordered
 
 // The best suspect that could be flagged, and the tree that it's a piece of.
 type Survey { draft: Draft, background: Background, best: Suspect, rank: Rank }
@@ -119,9 +113,9 @@ pub fn find_mixtures(
     draft = surveyed
     set_aside.push((suspect, describe(suspect, suspects, draft, collation)))
     rate = background.rate_without(suspect)
-    if not suspect.is_chance(rate, inquiry.family_size) {
+    if not is_chance(suspect, rate, inquiry.family_size) {
       for (other, mixture) in replace(edit set_aside, []) {
-        if not other.is_chance(rate, inquiry.family_size) { mixtures.push(mixture) }
+        if not is_chance(other, rate, inquiry.family_size) { mixtures.push(mixture) }
       }
     }
 
@@ -190,123 +184,28 @@ fn survey(
 
   background = measure_background(draft, collation)
   eligible = suspects.filter(it => it.unexplained <= it.trial.saved * max_unexplained_per_saved)
-  best = copy try eligible.min_by(it => it.rank(background, inquiry.family_size))
-  Survey { rank: best.rank(background, inquiry.family_size), draft, background, best }
+  best = copy try eligible.min_by(it => rank_of(it, background, inquiry.family_size))
+  Survey { rank: rank_of(best, background, inquiry.family_size), draft, background, best }
 }
 
-// The lowest is the best. Where a copy and its source would save as much, the one that's left with
-// fewer changes of its own is more likely the mixture. A piece without strays comes first, since
-// they may belong with one of its rivals.
-fn Suspect.rank(self, background: Background, family_size: Size) -> Rank {
-  (
-    @is_chance(background.rate_without(self), family_size),
-    -@trial.saved,
-    @unexplained,
-    @copies.size,
-    @strays.size,
-  )
-}
-
-fn Suspect.piece_size(self) -> Size { @copies.size + @strays.size }
-
-fn find_suspects(
-  edit draft: Draft,
-  pieces: [End],
-  inquiry: Inquiry,
-  collation: Collation,
-) -> List<Suspect> {
-  claim every suspect in result { inquiry.allows(suspect) }
-
-  Inquiry { guide, min_saving, .. } = inquiry
-
-  // What descends from a piece mustn't include the root. Without one, it's the smaller side,
-  // once its strays are left out.
-  all_copies = draft.copies()
-  has_root = all_copies.any(witness => guide == witness)
-  max_copies = if has_root { all_copies.size } else { all_copies.size / 2 }
-  var suspects = List<Suspect>()
-  for piece in pieces {
-    if not draft.can_move(piece) { continue }
-    var copies = draft.copies_in(piece)
-    if guide is some(witness) and copies.has(witness) { continue }
-
-    whole = try_two_sources(edit draft, piece, draft.side(piece), min_saving) else continue
-    (trial, strays) = without_strays(edit draft, whole, copies, min_saving, collation) else continue
-    if not strays.is_empty() { copies.retain(witness => not strays.has(witness)) }
-    unexplained = trial.left() + if copies is [lone] { draft.own_changes(lone) } else { 0 }
-    if copies.size <= max_copies {
-      suspects.push(Suspect { trial, copies, strays, unexplained })
-    }
+fn rank_of(suspect: Suspect, background: Background, family_size: Size) -> Rank {
+  Rank {
+    is_chance: is_chance(suspect, background.rate_without(suspect), family_size),
+    minus_saved: -suspect.trial.saved,
+    unexplained: suspect.unexplained,
+    copies: suspect.copies.size,
+    strays: suspect.strays.size,
   }
-
-  suspects
-}
-
-// How often changes coincide on the tree as a whole.
-type Background {
-  copies: Size,
-  changes: Int,
-  // For each packed place, its changes, and how many of those repeat a wording.
-  tallies: List<(Int, Int)>,
-}
-
-fn measure_background(draft: Draft, collation: Collation) -> Background {
-  copies = draft.copies()
-  packing = draft.packing
-  changes = draft.changes_by_place()
-  tallies = List.filled_by(changes.size, bit => {
-    place = packing.place(bit, collation)
-    wordings = Set.of(copies.filter_map(witness => place.shared_reading(witness)))
-    (changes[bit], changes[bit] - max(wordings.size - 1, 0))
-  })
-
-  own_changes = copies.sum(witness => packing.own_changes[witness])
-  Background { copies: copies.size, changes: changes.sum() + own_changes, tallies }
-}
-
-// Estimates the chance that two changes match. The suspect's own evidence is left out, since it
-// mustn't count as a sign that coincidences are common.
-fn Background.rate_without(self, suspect: Suspect) -> F64 {
-  (a, b) = (suspect.trial.sources[0], suspect.trial.sources[1])
-  var coincidences = @tallies.sum(((changes, repeats)) => changes * repeats)
-  for bit in packed.members(suspect.trial.misfits) {
-    if packed.has(a, bit) and packed.has(b, bit) { continue }
-    (changes, repeats) = @tallies[bit]
-    if repeats > 0 {
-      coincidences -= changes * repeats - (changes - 1) * (repeats - 1)
-    }
-  }
-
-  // A match between neighboring branches looks like one change, so a small tree shows only a few.
-  others = @copies - suspect.piece_size()
-  visible = max(F64(others - 3), 0.5) / F64(others)
-  F64(coincidences) / (visible * F64(@changes).powi(2))
-}
-
-// Says whether coincidence could have saved as many changes, if two changes match at this rate.
-fn Suspect.is_chance(self, rate: F64, family_size: Size) -> Bool {
-  // Any of the suspect's changes may happen to match any change from one source to the other. So
-  // may those just beside it, which would look the same.
-  changes = F64(@trial.saved + @unexplained) + F64(@trial.site_length) / 2.0
-  expected = changes * F64(@trial.span) * rate
-  if F64(@trial.saved) <= expected { return true }
-
-  // This is Poisson's chance of so many matches, times the number of tries. Every pair of copies
-  // was tried, but close relatives give much the same answer.
-  tries = F64(family_size).pow(1.5)
-  var log_chance = tries.ln() - expected
-  for k in 1..=@trial.saved { log_chance += (expected / F64(k)).ln() }
-  log_chance > max_chance.ln()
 }
 
 fn describe(suspect: Suspect, suspects: [Suspect], draft: Draft, collation: Collation) -> Mixture {
   proved require collation.is_numbered() and draft.packing.is_from(collation)
 
-  claim result.changes_saved == suspect.trial.saved and suspect.is_named(result.copies, collation)
+  claim result.changes_saved == suspect.trial.saved and is_named(suspect, result.copies, collation)
   claim every source in result.sources { is_true_of(source, result.copies, collation) }
   claim every names in result.rivals {
     any rival in suspects {
-      rival.is_named(names, collation) and rival.trial.saved >= result.changes_saved
+      is_named(rival, names, collation) and rival.trial.saved >= result.changes_saved
     }
   }
 
@@ -315,36 +214,42 @@ fn describe(suspect: Suspect, suspects: [Suspect], draft: Draft, collation: Coll
   sources.sort_by(source => (-source.places.size, source.nearest_copy[..]))
 
   // Two pieces may differ only by their strays.
-  var rivals =
-    suspects.filter(other => other.is_rival_of(suspect)).map(it => it.names(collation)).sorted()
+  var rivals = suspects
+    .filter(other => is_rival_of(other, suspect))
+    .map(it => names_of(it, collation))
+    .sorted()
   rivals.dedup()
   Mixture {
-    copies: suspect.names(collation),
+    copies: names_of(suspect, collation),
     sources: [sources[0], sources[1]],
     changes_saved: suspect.trial.saved,
     rivals,
   }
 }
 
-spec fn Suspect.is_named(self, names: [Text], collation: Collation) -> Bool {
+spec fn is_named(suspect: Suspect, names: [Text], collation: Collation) -> Bool {
   every i, name in collation.names {
-    names.has(name) == any witness in @copies { witness == i }
+    names.has(name) == any witness in suspect.copies { witness == i }
   }
 }
 
-fn Suspect.names(self, collation: Collation) -> List<Text> {
-  claim if collation.is_numbered() { @is_named(result, collation) }
+fn names_of(suspect: Suspect, collation: Collation) -> List<Text> {
+  claim if collation.is_numbered() { is_named(suspect, result, collation) }
 
-  @copies.sorted().map(witness => copy collation.names[witness])
+  suspect.copies.sorted().map(witness => copy collation.names[witness])
 }
 
-fn Suspect.is_rival_of(self, other: Suspect) -> Bool {
-  if @trial.saved < other.trial.saved or Set.of(@copies).has_any(Set.of(other.copies)) {
+fn is_rival_of(other: Suspect, flagged: Suspect) -> Bool {
+  saved = flagged.trial.saved
+  if other.trial.saved < saved or Set.of(other.copies).has_any(Set.of(flagged.copies)) {
     return false
   }
 
-  disputed = Set.of(other.trial.evidence().flat_map(bits => copy bits))
-  @trial.evidence().all(bits => bits.count(bit => disputed.has(bit)) >= other.trial.saved)
+  // A rival has to settle the same conflict, and not be some other mixture that saves as much. No
+  // suspect saves more changes than either of its sources has evidence, so to save as many at the
+  // disputed places, each of a rival's sources needs that many of them.
+  disputed = Set.of(flagged.trial.evidence().flat_map(bits => copy bits))
+  other.trial.evidence().all(bits => bits.count(bit => disputed.has(bit)) >= saved)
 }
 
 // The nearest copy has the most of the evidence, and then the most else in common with the suspect.
@@ -357,7 +262,7 @@ fn describe_source(
   proved require collation.is_numbered() and draft.packing.is_from(collation)
 
   claim every names: [Text] {
-    if suspect.is_named(names, collation) { is_true_of(result, names, collation) }
+    if is_named(suspect, names, collation) { is_true_of(result, names, collation) }
   }
 
   packing = draft.packing
