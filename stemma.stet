@@ -13,7 +13,8 @@ import ./core/fewest {
   cheapest_wordings, find_forced, is_allowed, is_cheapest, is_tree, must_change,
 }
 import ./core/loose { find_other_fits }
-import ./core/mixing { find_mixtures, is_alike, is_fair }
+import ./core/mixing { find_mixtures, is_fair }
+import ./core/mixing/describe { is_alike }
 import ./core/packed { pack }
 import ./core/problem
 import ./core/search { search }
@@ -30,8 +31,8 @@ pub type Witness = collation.Witness
 pub type Problem = problem.Problem
 
 // A copy that seems to mix two sources, and one of those sources.
-pub type Mixture = mixing.Mixture
-pub type Source = mixing.Source
+pub type Mixture = describe.Mixture
+pub type Source = describe.Source
 
 pub type Positive = Int where it >= 1
 

@@ -46,7 +46,7 @@ pub fn find_suspects(
 
     whole = try_two_sources(edit draft, piece, draft.side(piece), min_saving) else continue
     (trial, strays) = without_strays(edit draft, whole, copies, min_saving, collation) else continue
-    if not strays.is_empty() { copies.retain(witness => not strays.has(witness)) }
+    copies.retain(witness => not strays.has(witness))
     unexplained = trial.left() + if copies is [lone] { draft.own_changes(lone) } else { 0 }
     if copies.size <= max_copies {
       suspects.push(Suspect { trial, copies, strays, unexplained })
