@@ -9,63 +9,26 @@ part of stemma
 pub fn Stemma.report(self, length: Positive? = none) -> Text {
   var count = @change_count.with_noun("change", "changes")
   if @is_weighed { count.add(" costing {@cost}") }
-  var out = match @root {
+  var page = Page()
+  page.add(match @root {
     some(root) => "{count}, with the root at {@label(root)}.\n"
     none => "{count}. There's no root, so any branch may run the other way.\n"
-  }
+  })
 
-  positions = List<Size>.filled_by(@versions.size, i => i)
-  lost = positions.filter(i => @versions[i].copies.is_empty())
-  ancestors = Set.of(@branches.map(branch => branch.from))
-  damaged = positions.filter(i => ancestors.has(i) and not @versions[i].supplied.is_empty())
-  short = match length {
-    some(least) => short_forms(@printed_wordings(lost, damaged), least)
-    none => ShortForms()
-  }
-
-  @add_outline(edit out, short)
+  @add_outline(edit page)
+  @add_lost_ancestors(edit page)
+  @add_ancestors_gaps(edit page)
+  add_section(edit page, "Places that contradict the tree", @conflict_lines())
   add_section(
-    edit out,
-    "Lost ancestors",
-    lost.map(i => "{@label(i)}: {@versions[i].likely_words(short).join(", ")}"),
-  )
-  add_section(
-    edit out,
-    "Likely wording in ancestors' gaps",
-    damaged.map(i => "{@label(i)}: {@versions[i].supplied_text(short)}"),
-  )
-  add_section(edit out, "Places that contradict the tree", @conflict_lines())
-  add_section(
-    edit out,
+    edit page,
     "Copies that seem to mix two sources",
     @mixtures.map(it => mixture_text(it)),
   )
-  add_section(edit out, "Copies that fit elsewhere too", @loose.map(it => {
+  add_section(edit page, "Copies that fit elsewhere too", @loose.map(it => {
     "{escaped(it.name)}: {it.also_fits.map(version => @label(version)).join(", ")}"
   }))
 
-  out
-}
-
-// The wordings of the outline and of these ancestors' lines, which a reader has to tell apart.
-fn Stemma.printed_wordings(self, lost: [Size], damaged: [Size]) -> Set<Text> {
-  var printed = Set<Text>()
-  for branch in @branches {
-    for change in branch.changes { printed.extend([change.from, change.to]) }
-  }
-
-  for i in lost + damaged {
-    version = @versions[i]
-    supplied = Set.of(version.supplied)
-    for place, reading in version.wording {
-      is_printed = version.copies.is_empty() or supplied.has(place)
-      if is_printed and reading is some(text) { printed.add(text) }
-    }
-
-    for doubt in version.doubts { printed.extend(doubt.wordings) }
-  }
-
-  printed
+  page.printed(length)
 }
 
 fn Stemma.label(self, version: Size) -> Text {
@@ -79,44 +42,102 @@ fn Stemma.label(self, version: Size) -> Text {
 }
 
 // The branches are in depth-first order, so each is printed below the version that it comes from.
-fn Stemma.add_outline(self, edit out: Text, short: ShortForms) {
-  out.add("\n{@label(0)}\n")
+fn Stemma.add_outline(self, edit page: Page) {
+  from self
+
+  page.add("\n{@label(0)}\n")
   var last_child = List<Size>.filled(@versions.size, 0)
   var margins = List<Text>.filled(@versions.size, "")
   for branch in @branches { last_child[branch.from] = branch.to }
   for branch in @branches {
     is_last = last_child[branch.from] == branch.to
     supplied = Set.of(@versions[branch.to].supplied)
-    changes = branch.changes.map(it => change_text(it, supplied.has(it.place), short)).join(", ")
     var label = @label(branch.to)
     if @is_weighed {
       label.add(" (support {branch.support}{if branch.is_weak { ", weak" } else { "" }})")
     }
 
-    out.add("{margins[branch.from]}{if is_last { "└─" } else { "├─" }} {label}: {changes}\n")
+    page.add("{margins[branch.from]}{if is_last { "└─" } else { "├─" }} {label}: ")
+    for i, change in branch.changes {
+      if i > 0 { page.add(", ") }
+      add_change(edit page, change, supplied.has(change.place))
+    }
+
+    page.add("\n")
     margins[branch.to] = margins[branch.from] + if is_last { "   " } else { "│  " }
   }
 }
 
-fn change_text(change: Change, is_in_gap: Bool, short: ShortForms) -> Text {
-  gap = if is_in_gap { " (in a gap)" } else { "" }
-  doubt = if change.is_certain { "" } else { " (or elsewhere)" }
-  "#{change.place} {quoted(change.from, short)} → {quoted(change.to, short)}{gap}{doubt}"
+fn add_change(edit page: Page, change: Change, is_in_gap: Bool) {
+  from change
+
+  page.add("#{change.place} ")
+  page.quote(change.from)
+  page.add(" → ")
+  page.quote(change.to)
+  if is_in_gap { page.add(" (in a gap)") }
+  if not change.is_certain { page.add(" (or elsewhere)") }
 }
 
-// What to print for each place, with all the choices where there's a tie.
-fn Version.likely_words(self, short: ShortForms) -> List<Text> {
-  var words = @wording.map(reading => if reading is some(text) { quoted(text, short) } else { "?" })
-  for doubt in @doubts {
-    words[doubt.place] = doubt.wordings.map(text => quoted(text, short)).join(" or ")
+fn Stemma.add_lost_ancestors(self, edit page: Page) {
+  from self
+
+  lost = @positions().filter(i => @versions[i].copies.is_empty())
+  if not lost.is_empty() { add_title(edit page, "Lost ancestors") }
+  for i in lost {
+    version = @versions[i]
+    doubts = version.doubts_by_place()
+    page.add("  {@label(i)}: ")
+    for place, reading in version.wording {
+      if place > 0 { page.add(", ") }
+      add_likely_wording(edit page, reading, doubts[place])
+    }
+
+    page.add("\n")
+  }
+}
+
+fn Stemma.add_ancestors_gaps(self, edit page: Page) {
+  from self
+
+  ancestors = Set.of(@branches.map(branch => branch.from))
+  damaged = @positions().filter(i => ancestors.has(i) and not @versions[i].supplied.is_empty())
+  if not damaged.is_empty() { add_title(edit page, "Likely wording in ancestors' gaps") }
+  for i in damaged {
+    version = @versions[i]
+    doubts = version.doubts_by_place()
+    page.add("  {@label(i)}: ")
+    for listed, place in version.supplied {
+      if listed > 0 { page.add(", ") }
+      page.add("#{place} ")
+      add_likely_wording(edit page, version.wording[place], doubts[place])
+    }
+
+    page.add("\n")
+  }
+}
+
+fn Stemma.positions(self) -> List<Size> { List<Size>.filled_by(@versions.size, i => i) }
+
+// The wordings that tie at each place. There are none where there's no doubt.
+fn Version.doubts_by_place(self) -> List<[Text]> {
+  var tied = List<[Text]>.filled(@wording.size, [])
+  for doubt in @doubts { tied[doubt.place] = doubt.wordings }
+  tied
+}
+
+// Adds a version's wording at one place, or all the choices if there's a tie.
+fn add_likely_wording(edit page: Page, reading: Text?, tied: [Text]) {
+  from reading, tied
+
+  if tied.is_empty() {
+    if reading is some(text) { page.quote(text) } else { page.add("?") }
   }
 
-  words
-}
-
-fn Version.supplied_text(self, short: ShortForms) -> Text {
-  words = @likely_words(short)
-  @supplied.map(place => "#{place} {words[place]}").join(", ")
+  for i, text in tied {
+    if i > 0 { page.add(" or ") }
+    page.quote(text)
+  }
 }
 
 // Each significant place gets a line, and the minor ones share the last.
@@ -158,32 +179,9 @@ fn source_text(source: Source) -> Text {
 
 fn places_text(places: [Size]) -> Text { places.map(place => "#{place}").join(" ") }
 
-fn add_section(edit out: Text, title: Str, lines: [Text]) {
-  if lines.is_empty() { return }
-  out.add("\n{title}:\n")
-  for line in lines { out.add("  {line}\n") }
+fn add_section(edit page: Page, title: Str, lines: [Text]) {
+  if not lines.is_empty() { add_title(edit page, title) }
+  for line in lines { page.add("  {line}\n") }
 }
 
-fn quoted(wording: Str, short: ShortForms) -> Text {
-  "\"{escaped(short.get(wording) else wording)}\""
-}
-
-// Every name and wording is printed through this, so that none can break a line or end its quotes.
-// `Char.is_unsafe_to_print` won't do, since it also takes in the marks of right-to-left text.
-fn escaped(text: Str) -> Text {
-  var out = ""
-  for c in text.chars {
-    match c {
-      '\\' => out.add(`\\`)
-      '"' => out.add(`\"`)
-      '\n' => out.add(`\n`)
-      '\r' => out.add(`\r`)
-      '\t' => out.add(`\t`)
-      '\u{0}'..='\u{1f}' | '\u{7f}'..='\u{9f}' | '\u{2028}' | '\u{2029}' =>
-        out.add("\\u\{{Int(c).to_radix(16)}\}")
-      else => out.push_char(c)
-    }
-  }
-
-  out
-}
+fn add_title(edit page: Page, title: Str) { page.add("\n{title}:\n") }

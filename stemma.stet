@@ -16,10 +16,10 @@ import ./core/loose { find_other_fits }
 import ./core/mixing { find_mixtures, is_fair }
 import ./core/mixing/describe { is_alike }
 import ./core/packed { pack }
+import ./core/page { Page, escaped }
 import ./core/problem
 import ./core/search { search }
 import ./core/shape { Shape }
-import ./core/shorten { ShortForms, short_forms }
 import ./core/ties { Ties, find_ties }
 import ./core/weighting { Weighting, can_weigh, weigh, weight_at }
 
