@@ -12,7 +12,7 @@ pub data Place {
   // A wording is shared if several copies have it, and is a copy's own if no other does. The shared
   // ones are the commonest, so they're the first this many of `wordings`.
   shared_count: Size,
-}
+} where shared_count <= wordings.size
 
 // Returns a copy's reading if another copy has the same, or none for a gap or its own wording.
 pub fn Place.shared_reading(self, witness: Size) -> Size? {
@@ -56,7 +56,6 @@ pub spec fn Place.is_numbered(self, copies: Int) -> Bool {
       if reading is some(number) { number < @wordings.size }
     })
     and (@wordings.is_empty() or any reading in @readings { reading is not none })
-    and @shared_count <= @wordings.size
     and @knows_shared()
 }
 
