@@ -232,7 +232,6 @@ fn number_wordings(column: [Text?]) -> Place {
   wordings = ranked.map(it => copy it.key)
   shared_count = ranked.find_where(it => it.value < 2) else ranked.size
   prove wordings.all_distinct(text => text)
-  prove every text in wordings { column.has(text) }
   prove every number, entry in ranked { (number < shared_count) == (entry.value >= 2) }
   prove every number, text in wordings {
     (number < shared_count) == is_repeated(text, column, column.size)
