@@ -29,11 +29,9 @@ None.
 - If several weights are out of range, the problem names the first.
 
 ### Mixtures
-- A copy is flagged as mixed if a second source would save at least `min_mixture_saving` changes, at least a fifth of the copy's changes, and more than coincidence would explain, going by how often changes repeat elsewhere on the tree.
+- A copy is flagged as mixed if a second source would save at least `min_mixture_saving` changes, at least a fifth of the copy's changes, and more than coincidence would explain, going by how often changes repeat elsewhere on the tree. A rival needn't save a fifth of its changes.
 - Where no two copies agree at a place, each is taken to have a change of its own there, but for the first in text order. Those changes count against its being flagged.
 - Copies that descend from one mixed ancestor are flagged together. Without a root, such a group is at most half of the copies, counting the fragments that are named in it.
-- If other copies would settle the same conflict as well, one is flagged and the others are named as its rivals. A rival saves at least as many changes as the flagged copy, so near rivals aren't named. It needn't save a fifth of its own changes.
-- A blend of a copy and its own direct source looks like a step between them, and isn't flagged.
 - A copy that has gaps wherever the others differ, counting the gaps of rule 8, changes no mixture and isn't counted among the copies. If it's the original or the outsider, it still roots the tree, but mixtures are sought as if there were no root.
 - Any other fragment counts as one copy. It goes with the fullest copy that it agrees with and can join at no cost, wherever the returned tree shows it.
 - A fragment isn't named in a mixed group, or in a rival one, if it has gaps wherever the group departs from one of its sources and fits that source just as well. Nor are fragments that share slips, or one that's given twice, if they all have those gaps and together fit it just as well. A slip of theirs isn't the group's departure, and their wording isn't counted as its evidence.
@@ -41,6 +39,4 @@ None.
 - What two copies have in common is counted at the places where two or more wordings are each in several copies, since a copy's own slips say nothing of kinship. A place where the flagged copy has a gap, or a wording that no other copy has, is nothing in common with any copy. For a group, that's a place where each member has a gap or a wording found nowhere outside the group.
 
 ### The report
-- The report marks a loose copy with `(?)`, and a change that isn't certain with `(or elsewhere)`.
-- Weights that are all 1 still give the weighed report.
 - To keep rule 12, a cut passes over a space if another wording has the same text up to and including it, or if another is just what would be printed, `…` and all. Only the wordings that a report prints can move a cut, and a wording is cut the same way all through that report.

@@ -13,3 +13,9 @@ sed 's|^import stemma|import local/stemma|' "$package/demo/main.stet" > src/main
 stet prove --thorough
 stet prove deps
 stet run src/main.stet | grep 'Cal: like'
+
+# README.md's first example has to print what's shown below it.
+first_block() { awk -v fence="\`\`\`$1" '$0 == fence { on = 1; next } on && /^```/ { exit } on' "$package/README.md"; }
+first_block stet > src/main.stet
+printed=$(stet run src/main.stet)
+test "$printed" = "$(first_block text)"
