@@ -58,7 +58,7 @@ pub fn Draft.with_silent_copies(self) -> Draft {
 }
 
 // Returns this tree with another packing, if the two differ only in what the search doesn't read.
-pub fn Draft.repacked(self, packing: Packing) -> Draft? {
+pub fn Draft.repacked(take self, packing: Packing) -> Draft? {
   claim if result is some(draft) { identical(draft.packing, packing) }
 
   if Packing { ..packing, own_changes: @packing.own_changes } != @packing { return none }
